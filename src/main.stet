@@ -1,0 +1,31 @@
+// viewpoint --listen HOST:PORT
+//
+// A broker for a robot cell. It converts each published position into every subscriber's own
+// coordinates, as the moving parts stood at that instant. README.md has the protocol.
+
+import cli
+import net
+import tasks
+import server/listener
+import ./hub { Hub }
+import ./talk
+
+data Options is cli.Cli {
+  listen: net.Address,  // where devices connect
+}
+
+// The exit code is 2 for a bad option, and 1 for any other failure.
+fn main() {
+  Options { listen: address } = cli.read<Options>("viewpoint")
+  with Hub = hub.new() {
+    has_listened = listener.serve(
+      address.host,
+      address.port,
+      talk.options,
+      port => Console.line("listening on {address.line_with_port(port)}"),
+      connection => talk.handle_connection(edit connection),
+      talk.send_goodbye,
+    )
+    if not has_listened { tasks.quit(1) }
+  }
+}

@@ -1,0 +1,40 @@
+// The cell's coordinate frames, and the links that join them into trees.
+
+const max_name_size = 64
+const max_links = 256
+
+const name_bytes =
+  ascii_set_where(c => c is 'a'..='z' | 'A'..='Z' | '0'..='9' | '_' | '-' | '.' | '/' | ':')
+
+pub type Name = Text
+  where 1 <= it.size <= max_name_size and it.bytes.all(byte => name_bytes.has(byte))
+
+pub type Link { pub readonly parent: Name }
+
+// A link is kept under its child's name, so a frame can't have two parents. Any name is a frame,
+// and one that has no link is the root of its tree.
+pub type Tree { pub readonly links: Map<Name, Link> = Map() }
+
+pub type Refusal = has_parent(Name) | forms_loop | too_many_links
+
+pub fn Tree.new() -> Tree { Tree {} }
+
+// Returns the frame, its parent, and so on up to the root.
+pub fn Tree.lineage(self, frame: Name) -> List<Name> {
+  var frames: List<Name> = [frame]
+  while @links.get(frames[frames.size - 1]) is some(link) { frames.push(link.parent) }
+
+  frames
+}
+
+// Links the child to the parent, unless it's linked there already.
+pub fn Tree.link(edit self, child: Name, parent: Name) -> Refusal? {
+  if @links.get(child) is some(link) {
+    return if link.parent == parent { none } else { :has_parent(link.parent) }
+  }
+
+  if @lineage(parent).has(child) { return :forms_loop }
+  if @links.size >= max_links { return :too_many_links }
+  @links[child] = Link { parent }
+  none
+}

@@ -1,0 +1,23 @@
+test "a frame keeps its first parent" {
+  var tree = Tree()
+  expect tree.link("arm", "floor") is none
+  expect tree.link("arm", "floor") is none
+  expect tree.link("arm", "wall") == :has_parent("floor")
+  expect tree.lineage("arm") == ["arm", "floor"]
+}
+
+test "a link that would close a loop of any length is refused" {
+  var tree = Tree()
+  expect tree.link("hand", "arm") is none
+  expect tree.link("arm", "floor") is none
+  expect tree.link("floor", each("floor", "arm", "hand")) == :forms_loop
+  expect tree.lineage("hand") == ["hand", "arm", "floor"]
+}
+
+test "a full tree refuses only new links" {
+  var tree = Tree()
+  for i in 0..256 { expect tree.link("joint{i + 1}", "joint{i}") is none }
+
+  expect tree.link("camera", "joint0") == :too_many_links
+  expect tree.link("joint1", "joint0") is none
+}
