@@ -4,12 +4,15 @@
 // below has that proved impossible, for the methods and all that they call.
 must not panic
 
+import ./history { Sample }
 import ./tree { Name, Refusal, Tree }
 
-pub shared port Hub = State { link }
+pub shared port Hub = State { add_sample }
 
 pub type State { tree: Tree }
 
 pub fn new() -> State { State { tree: Tree() } }
 
-pub fn State.link(edit self, child: Name, parent: Name) -> Refusal? { @tree.link(child, parent) }
+pub fn State.add_sample(edit self, child: Name, parent: Name, sample: Sample) -> Refusal? {
+  @tree.add_sample(child, parent, sample)
+}

@@ -16,12 +16,18 @@ fn send(connection: Str, text: Str) -> Text {
 
 fn receive(connection: Str) -> Text { send(connection, "") }
 
+// Sends `move`, for a link that's `x` along its parent's x axis and isn't turned.
+fn move(connection: Str, link_and_time: Str, x: Int = 0) -> Text {
+  send(connection, "move {link_and_time} {x} 0 0 0 0 0 1\n")
+}
+
 test "devices share one tree, and a refusal leaves the connection open" {
   with_server(() => {
-    expect send("a", "move arm floor\n") == "ok\n"
-    expect send("b", "move arm wall\n") == "error has_parent floor\n"
-    expect send("b", "move floor arm\n") == "error forms_loop\n"
-    expect send("b", "move hand arm\n") == "ok\n"
+    expect move("a", "arm floor 0") == "ok\n"
+    expect move("b", "arm wall 0") == "error has_parent floor\n"
+    expect move("b", "floor arm 0") == "error forms_loop\n"
+    expect move("b", "hand arm 20") == "ok\n"
+    expect move("a", "hand arm 10") == "error out_of_order\n"
   })
 }
 
@@ -29,7 +35,7 @@ test "when three devices each add a side of a loop at once, just one is refused"
   with_server(() => {
     replies = simulate(
       only: [],
-      () => tasks.map_index(3, i => send("device{i}", "move frame{i} frame{(i + 1) % 3}\n")),
+      () => tasks.map_index(3, i => move("device{i}", "frame{i} frame{(i + 1) % 3} 0")),
     )
     expect replies.sorted() == ["error forms_loop\n", "ok\n", "ok\n"]
   })
@@ -37,7 +43,7 @@ test "when three devices each add a side of a loop at once, just one is refused"
 
 test "a line that isn't a command closes the connection" {
   with_server(() => {
-    reply = write_bytes("a", "wave arm\nmove arm floor\n", 1s)
+    reply = write_bytes("a", "wave arm\nmove arm floor 0 0 0 0 0 0 0 1\n", 1s)
     expect reply.bytes() == "bye bad_command\n"
     expect reply.is_closed()
     expect send("b", "x".repeat(1025) + "\n") == "bye too_long\n"
@@ -46,7 +52,7 @@ test "a line that isn't a command closes the connection" {
 
 test "a shutdown doesn't wait for an idle client" {
   with_server(() => {
-    expect send("a", "move arm floor\n") == "ok\n"
+    expect move("a", "arm floor 0") == "ok\n"
     since = checkpoint()
     send_sigterm()
     expect since.exit_codes() == [0]

@@ -25,7 +25,8 @@ pub fn handle_connection(edit connection: listener.Connection) {
 
 fn run_command(command: Command) -> Text {
   match command {
-    :move(child, parent) => protocol.refusal_line(Hub.link(child, parent) else return "ok\n")
+    :move(child, parent, sample) =>
+      protocol.refusal_line(Hub.add_sample(child, parent, sample) else return "ok\n")
   }
 }
 

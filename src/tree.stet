@@ -1,4 +1,5 @@
 // The cell's coordinate frames, and the links that join them into trees.
+import ./history { History, Sample }
 
 const max_name_size = 64
 const max_links = 256
@@ -9,13 +10,13 @@ const name_bytes =
 pub type Name = Text
   where 1 <= it.size <= max_name_size and it.bytes.all(byte => name_bytes.has(byte))
 
-pub type Link { pub readonly parent: Name }
+pub type Link { pub readonly parent: Name, pub readonly history: History }
 
 // A link is kept under its child's name, so a frame can't have two parents. Any name is a frame,
 // and one that has no link is the root of its tree.
 pub type Tree { pub readonly links: Map<Name, Link> = Map() }
 
-pub type Refusal = has_parent(Name) | forms_loop | too_many_links
+pub type Refusal = has_parent(Name) | forms_loop | out_of_order | too_many_links
 
 pub fn Tree.new() -> Tree { Tree {} }
 
@@ -27,14 +28,15 @@ pub fn Tree.lineage(self, frame: Name) -> List<Name> {
   frames
 }
 
-// Links the child to the parent, unless it's linked there already.
-pub fn Tree.link(edit self, child: Name, parent: Name) -> Refusal? {
-  if @links.get(child) is some(link) {
-    return if link.parent == parent { none } else { :has_parent(link.parent) }
+// Adds a sample to the link from the child to the parent. The first one makes the link.
+pub fn Tree.add_sample(edit self, child: Name, parent: Name, sample: Sample) -> Refusal? {
+  if edit @links.get(child) is some(link) {
+    if link.parent != parent { return :has_parent(link.parent) }
+    return if link.history.add(sample) { none } else { :out_of_order }
   }
 
   if @lineage(parent).has(child) { return :forms_loop }
   if @links.size >= max_links { return :too_many_links }
-  @links[child] = Link { parent }
+  @links[child] = Link { parent, history: History(sample) }
   none
 }

@@ -1,3 +1,9 @@
+import ./helpers { sample }
+
+fn Tree.link(edit self, child: Name, parent: Name) -> Refusal? {
+  @add_sample(child, parent, sample(0))
+}
+
 test "a frame keeps its first parent" {
   var tree = Tree()
   expect tree.link("arm", "floor") is none

@@ -1,0 +1,74 @@
+// One link's latest samples, and its pose at any instant that they cover.
+import ./pose { Pose }
+
+const max_samples = 4096
+
+// Microseconds, on a clock that the devices share. The broker never compares it with its own.
+pub type Time = Int where 0 <= it
+
+pub data Sample { time: Time, pose: Pose }
+
+pub type History { pub readonly samples: Deque<Sample> }
+  claim 1 <= @samples.size <= max_samples
+  claim is_in_order(@samples.items())
+
+spec fn is_in_order(samples: [Sample]) -> Bool {
+  every later in 0..samples.size {
+    every earlier in 0..later { samples[earlier].time < samples[later].time }
+  }
+}
+
+// Why a link has no pose at some time: its samples end before that time, or begin after it.
+pub type Gap = late | too_old
+
+pub fn History.new(first: Sample) -> History { History { samples: Deque.of([first]) } }
+
+pub fn History.oldest(self) -> Sample { @samples[0] }
+
+pub fn History.latest(self) -> Sample { @samples[@samples.size - 1] }
+
+// Returns false if the sample is out of order. Slipping it in would change poses that subscribers
+// have already been sent. A device that reconnects may repeat its latest sample.
+pub fn History.add(edit self, sample: Sample) -> Bool {
+  if sample.time <= @latest().time { return sample == @latest() }
+  if @samples.size == max_samples { @samples.pop_front() }
+  prove is_in_order(@samples.items())
+  prove every kept in @samples.items() { kept.time < sample.time }
+  @samples.push_back(sample)
+  true
+}
+
+pub fn History.pose_at(self, time: Time) -> Pose fails Gap {
+  // A pose is given for every time from the oldest sample to the latest, and for no other.
+  claim (fails :too_old) == (time < @oldest().time)
+  claim (fails :late) == (time > @latest().time)
+
+  if time < @oldest().time { fail Gap.too_old }
+  if time > @latest().time { fail Gap.late }
+  index = @last_index_by(time)
+  before = @samples[index]
+  if before.time == time { return before.pose }
+  interpolate(before, @samples[index + 1], time)
+}
+
+// Finds the last sample that's no later than `time`.
+fn History.last_index_by(self, time: Time) -> Size {
+  proved require @oldest().time <= time
+  claim result < @samples.size and @samples[result].time <= time
+  claim result + 1 == @samples.size or time < @samples[result + 1].time
+
+  var low = 0, high = @samples.size
+  while high - low > 1 {
+    middle = (low + high) / 2
+    if @samples[middle].time <= time { low = middle } else { high = middle }
+  }
+
+  low
+}
+
+fn interpolate(before: Sample, after: Sample, time: Time) -> Pose {
+  proved require before.time < time < after.time
+
+  // Subtracting before converting keeps the microseconds of a large timestamp.
+  pose.between(before.pose, after.pose, F64(time - before.time) / F64(after.time - before.time))
+}

@@ -1,0 +1,49 @@
+import ./helpers { is_near, placed, sample }
+
+fn history_of(samples: [Sample]) -> History {
+  var history = History(samples[0])
+  for next in samples[1..] { expect history.add(next) }
+
+  history
+}
+
+test "a pose is interpolated between the two samples around its time" {
+  history = history_of([sample(100), sample(200, 4.0, 0.0, 80.0), sample(400, 4.0, 2.0, 80.0)])
+  expect history.pose_at(100) == placed(0.0, 0.0)
+  expect is_near(history.pose_at(125), placed(1.0, 0.0, 20.0))
+  expect history.pose_at(200) == placed(4.0, 0.0, 80.0)
+  expect is_near(history.pose_at(300), placed(4.0, 1.0, 80.0))
+  expect history.pose_at(400) == placed(4.0, 2.0, 80.0)
+}
+
+test "there's no pose even a microsecond outside the samples" {
+  history = history_of([sample(100), sample(200)])
+  expect history.pose_at(99) fails :too_old
+  expect history.pose_at(201) fails :late
+}
+
+test "a joint turns the short way, whichever sign its quaternion has" {
+  history = history_of([sample(0, degrees: 170.0), sample(20, degrees: each(190.0, -170.0))])
+  expect is_near(history.pose_at(10), placed(0.0, 0.0, 180.0))
+}
+
+test "the largest timestamps keep their microseconds" {
+  last = Int.max_value()
+  history = history_of([sample(last - 4), sample(last, 4.0)])
+  expect is_near(history.pose_at(last - 1), placed(3.0, 0.0))
+}
+
+test "a sample that's out of order is refused, unless it repeats the latest" {
+  var history = history_of([sample(100), sample(200, 2.0)])
+  expect not history.add(each(sample(100), sample(150), sample(200, 3.0)))
+  expect history.add(sample(200, 2.0))
+  expect history == history_of([sample(100), sample(200, 2.0)])
+}
+
+test "the latest 4096 samples are kept" {
+  history = history_of(List.filled_by(5000, i => sample(2 * i, F64(2 * i))))
+  expect history.pose_at(2 * 904 - 1) fails :too_old
+  for time in 2 * 904..=2 * 4999 {
+    expect is_near(history.pose_at(time), placed(F64(time), 0.0))
+  }
+}

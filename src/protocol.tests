@@ -1,0 +1,38 @@
+import ./helpers { is_near, placed, sample }
+
+expect parse_command("move arm/1  floor 7 1 -2.5e0 0 0 0 0 1")
+  == :move("arm/1", "floor", sample(7, 1.0, -2.5))
+
+expect parse_command(each("", "move", "move a b", "MOVE a b 0 0 0 0 0 0 0 1")) fails :bad_command
+
+test "a name is short, and can't hide anything from whoever is sent it" {
+  name = each("a".repeat(65), "a\x1b", "é", "a\"")
+  expect parse_command("move {name} b 0 0 0 0 0 0 0 1") fails :bad_name
+}
+
+test "a time is a whole number that fits" {
+  time = each("-1", "+1", "1.5", "1e3", "9223372036854775808")
+  expect parse_command("move a b {time} 0 0 0 0 0 0 1") fails :bad_time
+}
+
+test "a pose is a finite position and a unit quaternion" {
+  numbers = each(
+    "0 0 0",
+    "0 0 0 0 0 0 1 0",
+    "0 0 0 x 0 0 0 1",
+    "nan 0 0 0 0 0 1",
+    "0 inf 0 0 0 0 1",
+    "0 0 -1.1e9 0 0 0 1",
+    "0 0 0 0 0 0 0",
+    "0 0 0 0 0 0 1.02",
+    "0 0 0 1e308 0 0 1",
+  )
+  expect parse_command("move a b 0 {numbers}") fails :bad_pose
+}
+
+test "a rotation that was rounded is made a unit quaternion again" {
+  expect is_near(
+    parse_sample("0", "0 0 0 0 0 0.71 0.71".words().list()).pose,
+    placed(0.0, 0.0, 90.0),
+  )
+}
