@@ -38,13 +38,17 @@ pub fn History.add(edit self, sample: Sample) -> Bool {
   true
 }
 
-pub fn History.pose_at(self, time: Time) -> Pose fails Gap {
-  // A pose is given for every time from the oldest sample to the latest, and for no other.
-  claim (fails :too_old) == (time < @oldest().time)
-  claim (fails :late) == (time > @latest().time)
+// Returns none if the samples cover the time.
+pub fn History.gap_at(self, time: Time) -> Gap? {
+  claim (result == :too_old) == every sample in @samples.items() { time < sample.time }
+  claim (result == :late) == every sample in @samples.items() { sample.time < time }
 
-  if time < @oldest().time { fail Gap.too_old }
-  if time > @latest().time { fail Gap.late }
+  if time < @oldest().time { :too_old } else if time > @latest().time { :late } else { none }
+}
+
+pub fn History.pose_at(self, time: Time) -> Pose {
+  proved require @gap_at(time) is none
+
   index = @last_index_by(time)
   before = @samples[index]
   if before.time == time { return before.pose }

@@ -18,8 +18,9 @@ test "a pose is interpolated between the two samples around its time" {
 
 test "there's no pose even a microsecond outside the samples" {
   history = history_of([sample(100), sample(200)])
-  expect history.pose_at(99) fails :too_old
-  expect history.pose_at(201) fails :late
+  expect history.gap_at(99) == :too_old
+  expect history.gap_at(each(100, 150, 200)) is none
+  expect history.gap_at(201) == :late
 }
 
 test "a joint turns the short way, whichever sign its quaternion has" {
@@ -42,7 +43,7 @@ test "a sample that's out of order is refused, unless it repeats the latest" {
 
 test "the latest 4096 samples are kept" {
   history = history_of(List.filled_by(5000, i => sample(2 * i, F64(2 * i))))
-  expect history.pose_at(2 * 904 - 1) fails :too_old
+  expect history.gap_at(2 * 904 - 1) == :too_old
   for time in 2 * 904..=2 * 4999 {
     expect is_near(history.pose_at(time), placed(F64(time), 0.0))
   }

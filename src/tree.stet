@@ -20,10 +20,23 @@ pub type Refusal = has_parent(Name) | forms_loop | out_of_order | too_many_links
 
 pub fn Tree.new() -> Tree { Tree {} }
 
+// Each frame but the last is a child of the next one.
+pub spec fn Tree.is_chain(self, frames: [Name]) -> Bool {
+  frames.size > 0 and every i in 0..frames.size - 1 {
+    @links.has(frames[i]) and @links[frames[i]].parent == frames[i + 1]
+  }
+}
+
 // Returns the frame, its parent, and so on up to the root.
 pub fn Tree.lineage(self, frame: Name) -> List<Name> {
+  claim @is_chain(result) and result[0] == frame and not @links.has(result[result.size - 1])
+
   var frames: List<Name> = [frame]
-  while @links.get(frames[frames.size - 1]) is some(link) { frames.push(link.parent) }
+  while @links.get(frames[frames.size - 1]) is some(link) {
+    invariant @is_chain(frames) and frames[0] == frame
+
+    frames.push(link.parent)
+  }
 
   frames
 }
