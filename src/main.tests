@@ -1,7 +1,7 @@
 // These tests run the real main on a simulated network and clock, so a wait takes no time and a
 // race can be repeated.
 import tasks
-import server/scenarios { checkpoint, send_sigterm, write_bytes }
+import server/scenarios { checkpoint, close, send_sigterm, wait, write_bytes }
 
 with scenarios
 
@@ -21,6 +21,13 @@ fn move(connection: Str, link_and_time: Str, x: Int = 0) -> Text {
   send(connection, "move {link_and_time} {x} 0 0 0 0 0 1\n")
 }
 
+// Sends `see`, for a part that's `x` along the frame's x axis and isn't turned.
+fn see(connection: Str, frame_and_time: Str, x: Int = 0) -> Text {
+  send(connection, "see part {frame_and_time} {x} 0 0 0 0 0 1\n")
+}
+
+fn subscribe(frame: Str) { expect send(frame, "subscribe {frame}\n") == "ok\n" }
+
 test "devices share one tree, and a refusal leaves the connection open" {
   with_server(() => {
     expect move("a", "arm floor 0") == "ok\n"
@@ -38,6 +45,53 @@ test "when three devices each add a side of a loop at once, just one is refused"
       () => tasks.map_index(3, i => move("device{i}", "frame{i} frame{(i + 1) % 3} 0")),
     )
     expect replies.sorted() == ["error forms_loop\n", "ok\n", "ok\n"]
+  })
+}
+
+test "each subscriber gets a sighting in its own frame, or a notice" {
+  with_server(() => {
+    for frame in ["floor", "left", "right", "cart"] { subscribe(frame) }
+
+    _ = move("arms", "left floor 100", 10) + move("arms", "left floor 200", 20)
+    _ = move("arms", "right floor 160", 50)
+    expect see("camera", "floor 150", 100) == "ok 1\n"
+    expect receive("floor") == "seen 1 part floor 150 100 0 0 0 0 0 1\n"
+    expect receive("left") == "seen 1 part floor 150 85 0 0 0 0 0 1\n"
+    expect receive("right") == "missing 1 part floor 150 too_old right floor\n"
+    expect receive("cart") == "missing 1 part floor 150 unlinked floor cart\n"
+    expect receive("camera") + receive("arms") == ""
+  })
+}
+
+test "a subscription starts with the next sighting, and a connection has only one" {
+  with_server(() => {
+    expect see("arm", "arm 0") == "ok 1\n"
+    subscribe("arm")
+    expect send("arm", "subscribe floor\n") == "error already_subscribed\n"
+    expect see("arm", "arm 5") == "ok 2\nseen 2 part arm 5 0 0 0 0 0 0 1\n"
+  })
+}
+
+test "a subscriber that leaves makes room for another" {
+  with_server(() => {
+    for i in 0..64 { subscribe("arm{i}") }
+
+    expect send("extra", "subscribe extra\n") == "error too_many_subscribers\n"
+    close("arm7")
+    wait(1s)
+    subscribe("extra")
+  })
+}
+
+test "only a client that has never sent a command is dropped for its silence" {
+  with_server(() => {
+    subscribe("arm")
+    expect see("camera", "arm 0") == "ok 1\n"
+    expect receive("stranger") == ""
+    wait(5m)
+    expect receive("stranger") == "bye idle\n"
+    expect see("camera", "arm 1") == "ok 2\n"
+    expect receive("arm").lines().size == 2
   })
 }
 

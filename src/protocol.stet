@@ -1,9 +1,16 @@
 // The lines that clients send, and the lines that they're sent.
+import ./convert { Missing }
 import ./history { Sample, Time }
 import ./pose { Pose }
+import ./subscriber { Answer }
 import ./tree { Name, Refusal }
 
-pub type Command = move(child: Name, parent: Name, sample: Sample)
+const decimal_places = 9
+
+pub type Command =
+  | move(child: Name, parent: Name, sample: Sample)
+  | see(label: Name, frame: Name, sample: Sample)
+  | subscribe(frame: Name)
 
 // Why a line isn't a command.
 pub type Malformed = bad_command | bad_name | bad_time | bad_pose
@@ -14,6 +21,9 @@ pub fn parse_command(line: [u8]) -> Command {
   match words {
     ["move", child, parent, _, ..] =>
       :move(parse_name(child), parse_name(parent), parse_sample(words[3], words[4..]))
+    ["see", label, frame, _, ..] =>
+      :see(parse_name(label), parse_name(frame), parse_sample(words[3], words[4..]))
+    ["subscribe", frame] => :subscribe(parse_name(frame))
     else => fail Malformed.bad_command
   }
 }
@@ -44,4 +54,37 @@ pub fn refusal_line(refusal: Refusal) -> Text {
     :out_of_order => "error out_of_order\n"
     :too_many_links => "error too_many_links\n"
   }
+}
+
+pub fn answer_line(answer: Answer) -> Text {
+  sighting = answer.sighting
+  heading = "{sighting.number} {sighting.label} {sighting.frame} {sighting.sample.time}"
+  match answer.outcome {
+    :converted(converted) => "seen {heading} {pose_words(converted)}\n"
+    :missing(missing) => "missing {heading} {missing_words(missing)}\n"
+  }
+}
+
+fn missing_words(missing: Missing) -> Text {
+  match missing {
+    :no_sample(child, parent, gap) => "{gap.name} {child} {parent}"
+    :unlinked(from_root, to_root) => "unlinked {from_root} {to_root}"
+  }
+}
+
+fn pose_words(pose: Pose) -> Text {
+  // A quaternion and its negative are the same rotation. Send the one whose w isn't negative.
+  [qx, qy, qz, qw] = pose.turn.parts
+  sign = if qw < 0.0 { -1.0 } else { 1.0 }
+  [pose.at.x, pose.at.y, pose.at.z, sign * qx, sign * qy, sign * qz, sign * qw].map(number_word)
+    .join(" ")
+}
+
+// Writes no exponent, no trailing zeros and no negative zero.
+fn number_word(number: F64) -> Text {
+  var word = number.to_fixed(decimal_places)
+  while word.ends_with("0") { _ = word.pop() }
+
+  if word.ends_with(".") { _ = word.pop() }
+  if word == "-0" { "0" } else { word }
 }

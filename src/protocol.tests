@@ -36,3 +36,8 @@ test "a rotation that was rounded is made a unit quaternion again" {
     placed(0.0, 0.0, 90.0),
   )
 }
+
+expect [100.0, -0.5, 0.0, -1e-12, 1e-9, 2.0 / 3.0, 1e9].map(number_word).join(" ")
+  == "100 -0.5 0 0 0.000000001 0.666666667 1000000000"
+
+expect pose_words(placed(1.0, 2.0, 300.0)) == "1 2 0 0 0 -0.5 0.866025404"

@@ -2,31 +2,60 @@
 import net
 import tasks
 import server/listener
-import ./hub { Hub }
+import ./hub { Hub, SubscriberId }
 import ./protocol { Command }
 
 const max_line_size = 1024
 
 pub const options: listener.Options = listener.Options {
+  read_timeout: 60s,
   shutdown_timeout: 4s,
   limits: tasks.Limits { cpu: :per_slice(10s), memory: 1 << 20 },
 }
 
+// However the connection ends, even in a panic, this is dropped, and that runs the cleanup.
+unique type Subscription { id: SubscriberId } cleanup Hub.unsubscribe(id)
+
 pub fn handle_connection(edit connection: listener.Connection) {
+  var subscription: Subscription? = none
   loop {
-    connection.mark_idle()  // A shutdown doesn't wait for a connection that is between requests.
-    line = connection.read_line(max_line_size)
+    line = next_line(edit connection, subscription?.id)
 
     // A bad line closes the connection, since the client may be speaking some other protocol.
     command = protocol.parse_command(line) catch e { return connection.send("bye {e.name}\n") }
-    connection.send(run_command(command))
+    connection.send(run_command(command, edit subscription))
+
+    // An arm may only listen, and a camera may see nothing for hours. TCP keepalive drops the dead.
+    connection.idle_timeout = forever
   }
 }
 
-fn run_command(command: Command) -> Text {
+// Waits for the client's next line, and sends a subscriber its answers in the meantime.
+fn next_line(edit connection: listener.Connection, subscriber: SubscriberId?) -> List<u8> {
+  connection.mark_idle()  // A shutdown doesn't wait for a connection that is between requests.
+  id = subscriber else return connection.read_line(max_line_size)
+  loop {
+    connection.send(Hub.take_answers(id).map(protocol.answer_line).join(""))
+    connection.mark_idle()
+    line = connection.read_line_or(max_line_size, hub.wake_key(id), () => Hub.has_answers(id))
+    return line else continue
+  }
+}
+
+fn run_command(command: Command, edit subscription: Subscription?) -> Text {
   match command {
     :move(child, parent, sample) =>
       protocol.refusal_line(Hub.add_sample(child, parent, sample) else return "ok\n")
+    :see(label, frame, sample) => {
+      number = Hub.publish(label, frame, sample) else return "error out_of_numbers\n"
+      "ok {number}\n"
+    }
+    :subscribe(frame) => {
+      if subscription is not none { return "error already_subscribed\n" }
+      id = Hub.subscribe(frame) else return "error too_many_subscribers\n"
+      subscription = Subscription { id }
+      "ok\n"
+    }
   }
 }
 
