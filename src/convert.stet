@@ -7,6 +7,9 @@ pub type Missing =
   | no_sample(child: Name, parent: Name, gap: Gap)
   | unlinked(from_root: Name, to_root: Name)  // The two frames are in separate trees.
 
+// Samples only come in order, so waiting can't help a sighting that's older than a link's samples.
+pub fn Missing.may_arrive(self) -> Bool { self is not :no_sample(_, _, :too_old) }
+
 pub type Outcome = converted(Pose) | missing(Missing)
 
 // Two chains of frames. Each climbs from one end of the path to the nearest frame that's above

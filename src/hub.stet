@@ -6,16 +6,19 @@ must not panic
 
 import tasks
 import ./history { Sample }
-import ./subscriber { Answer, Sighting, Subscriber }
+import ./subscriber { Answer, Held, Sighting, Subscriber }
 import ./tree { Name, Refusal, Tree }
 
 const max_subscribers = 64
 
 const answers_added = tasks.Notify.new()
+const sighting_published = tasks.Notify.new()
 
 pub shared port Hub = Broker {
   add_sample,
   publish,
+  expire,
+  next_deadline,
   subscribe,
   unsubscribe,
   has_answers,
@@ -26,31 +29,70 @@ pub shared port Hub = Broker {
 pub type SubscriberId = Int where 0 <= it < max_subscribers
 
 pub type Broker {
+  hold: Duration,
   tree: Tree,
   subscribers: Map<SubscriberId, Subscriber> = Map(),
   last_number: Int = 0,
 }
 
-pub fn new() -> Broker { Broker { tree: Tree() } }
+pub fn new(hold: Duration) -> Broker { Broker { hold, tree: Tree() } }
 
 // This is woken when the subscriber has something to be sent.
 pub fn wake_key(id: SubscriberId) -> tasks.Notify { answers_added.derive(id) }
 
+fn wake(id: SubscriberId, subscriber: Subscriber) {
+  if not subscriber.outbox.is_empty() { wake_key(id).wake_all() }
+}
+
+// Adds a link's sample, and releases the sightings that were waiting for it.
 pub fn Broker.add_sample(edit self, child: Name, parent: Name, sample: Sample) -> Refusal? {
-  @tree.add_sample(child, parent, sample)
+  is_new_link = not @tree.links.has(child)
+  if @tree.add_sample(child, parent, sample) is some(refusal) { return refusal }
+  for id, edit subscriber in @subscribers {
+    subscriber.retry(@tree, held => is_new_link or was_waiting_for(held, child, sample))
+    wake(id, subscriber)
+  }
+
+  none
+}
+
+fn was_waiting_for(held: Held, child: Name, sample: Sample) -> Bool {
+  held.sighting.sample.time <= sample.time
+    and held.missing is :no_sample(awaited, _, _)
+    and awaited == child
 }
 
 // Offers a sighting to every subscriber, and returns its number, or none if the numbers have run
 // out.
-pub fn Broker.publish(edit self, label: Name, frame: Name, sample: Sample) -> Int? {
+pub fn Broker.publish(
+  edit self,
+  label: Name,
+  frame: Name,
+  sample: Sample,
+  now: MonotonicTime,
+) -> Int? {
   @last_number = try @last_number.checked_add(1)
-  sighting = Frozen.of(Sighting { number: @last_number, label, frame, sample })
+  sighting =
+    Frozen.of(Sighting { number: @last_number, label, frame, sample, deadline: now + @hold })
   for id, edit subscriber in @subscribers {
     subscriber.offer(@tree, sighting)
-    wake_key(id).wake_all()
+    wake(id, subscriber)
   }
 
+  sighting_published.wake_all()
   @last_number
+}
+
+// Gives up on the sightings whose hold is over.
+pub fn Broker.expire(edit self, now: MonotonicTime) {
+  for id, edit subscriber in @subscribers {
+    subscriber.give_up(held => held.sighting.deadline <= now)
+    wake(id, subscriber)
+  }
+}
+
+pub fn Broker.next_deadline(self) -> MonotonicTime? {
+  @subscribers.filter_map((_, subscriber) => subscriber.next_deadline()).min()
 }
 
 // Returns none if there's no room for another subscriber.
@@ -73,4 +115,12 @@ pub fn Broker.has_answers(self, id: SubscriberId) -> Bool {
 pub fn Broker.take_answers(edit self, id: SubscriberId) -> List<Answer> {
   edit subscriber = @subscribers.get(id) else return []
   subscriber.take_answers()
+}
+
+// Runs until it's canceled. A sighting that's published while this sleeps has a later deadline.
+pub fn expire_holds() {
+  while sighting_published.wait_for_item(() => Hub.next_deadline()) is :ok(deadline) {
+    if tasks.sleep(deadline - Clock.monotonic()) is not :woke { return }
+    Hub.expire(Clock.monotonic())
+  }
 }

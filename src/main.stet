@@ -1,4 +1,4 @@
-// viewpoint --listen HOST:PORT
+// viewpoint --listen HOST:PORT [--hold DURATION]
 //
 // A broker for a robot cell. It converts each published position into every subscriber's own
 // coordinates, as the moving parts stood at that instant. README.md has the protocol.
@@ -11,13 +11,14 @@ import ./hub { Hub }
 import ./talk
 
 data Options is cli.Cli {
-  listen: net.Address,  // where devices connect
+  listen: net.Address,     // where devices connect
+  hold: Duration = 250ms,  // how long a sighting may wait for a link's next sample
 }
 
 // The exit code is 2 for a bad option, and 1 for any other failure.
 fn main() {
-  Options { listen: address } = cli.read<Options>("viewpoint")
-  with Hub = hub.new() {
+  Options { listen: address, hold } = cli.read<Options>("viewpoint")
+  with Hub = hub.new(hold) {
     has_listened = listener.serve(
       address.host,
       address.port,
@@ -25,6 +26,7 @@ fn main() {
       port => Console.line("listening on {address.line_with_port(port)}"),
       connection => talk.handle_connection(edit connection),
       talk.send_goodbye,
+      background: hub.expire_holds,
     )
     if not has_listened { tasks.quit(1) }
   }

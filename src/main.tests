@@ -5,8 +5,9 @@ import server/scenarios { checkpoint, close, send_sigterm, wait, write_bytes }
 
 with scenarios
 
+// Each `send` takes up to a second, so the hold is long enough for several.
 fn with_server(scenario: fn()) {
-  scenarios.run(main, settings: ["--listen", "127.0.0.1:8090"], scenario)
+  scenarios.run(main, settings: ["--listen", "127.0.0.1:8090", "--hold", "10s"], scenario)
 }
 
 // Sends text on the named connection, which stays open, and returns what arrives within a second.
@@ -58,8 +59,95 @@ test "each subscriber gets a sighting in its own frame, or a notice" {
     expect receive("floor") == "seen 1 part floor 150 100 0 0 0 0 0 1\n"
     expect receive("left") == "seen 1 part floor 150 85 0 0 0 0 0 1\n"
     expect receive("right") == "missing 1 part floor 150 too_old right floor\n"
+    wait(10s)
     expect receive("cart") == "missing 1 part floor 150 unlinked floor cart\n"
     expect receive("camera") + receive("arms") == ""
+  })
+}
+
+test "a sighting waits for each late link on its path, and only for those" {
+  with_server(() => {
+    subscribe("arm")
+    subscribe("gripper")
+    _ = move("robot", "arm floor 100", 10) + move("robot", "gripper arm 100", 1)
+    expect see("camera", "floor 150", 100) == "ok 1\n"
+    _ = move("robot", "arm floor 140", 10)
+    expect receive("arm") == ""
+
+    _ = move("robot", "arm floor 160", 20)
+    expect receive("arm") == "seen 1 part floor 150 85 0 0 0 0 0 1\n"
+    expect receive("gripper") == ""
+
+    _ = move("robot", "gripper arm 150", 2)
+    expect receive("gripper") == "seen 1 part floor 150 83 0 0 0 0 0 1\n"
+    wait(20s)
+    expect receive("arm") + receive("gripper") == ""
+  })
+}
+
+test "a sighting waits for a link's first sample, which may come too late in time" {
+  with_server(() => {
+    subscribe("arm")
+    _ = see("camera", "floor 99") + see("camera", "floor 100")
+    _ = move("robot", "arm floor 100", 10)
+    expect receive("arm")
+      == "missing 1 part floor 99 too_old arm floor\nseen 2 part floor 100 -10 0 0 0 0 0 1\n"
+  })
+}
+
+test "a sighting from the far future delays no other, and gets one notice" {
+  with_server(() => {
+    subscribe("arm")
+    _ = move("robot", "arm floor 100")
+    _ = see("camera", "floor 9223372036854775807") + see("camera", "floor 100")
+    expect receive("arm") == "seen 2 part floor 100 0 0 0 0 0 0 1\n"
+    wait(10s)
+    expect receive("arm") == "missing 1 part floor 9223372036854775807 late arm floor\n"
+    _ = move("robot", "arm floor 9223372036854775807")
+    expect receive("arm") == ""
+  })
+}
+
+test "by default, each sighting is held for 250 ms" {
+  scenarios.run(main, settings: ["--listen", "127.0.0.1:8090"], () => {
+    subscribe("arm")
+
+    for number in 1..=2 {
+      _ = see("camera", "floor 1")  // This returns 100 ms after its reply.
+      expect write_bytes("arm", "", 140ms).bytes() == ""
+      expect write_bytes("arm", "", 20ms).bytes()
+        == "missing {number} part floor 1 unlinked floor arm\n"
+    }
+  })
+}
+
+test "each held sighting has its own deadline" {
+  with_server(() => {
+    subscribe("arm")
+    _ = see("camera", "floor 2")
+    wait(5s)
+    _ = see("camera", "floor 1")
+    wait(5s)
+    expect receive("arm") == "missing 1 part floor 2 unlinked floor arm\n"
+    wait(5s)
+    expect receive("arm") == "missing 2 part floor 1 unlinked floor arm\n"
+  })
+}
+
+test "when cameras and an arm publish at once, each sighting is converted once" {
+  with_server(() => {
+    subscribe("arm")
+    _ = move("robot", "arm floor 0")
+    simulate(only: [], () => {
+      _ = tasks.map_index(3, i => {
+        if i == 0 { move("robot", "arm floor 10", 10) } else { see("camera{i}", "floor 4") }
+      })
+    })
+
+    expect receive("arm").lines().sorted()
+      == ["seen 1 part floor 4 -4 0 0 0 0 0 1", "seen 2 part floor 4 -4 0 0 0 0 0 1"]
+    wait(20s)
+    expect receive("arm") == ""
   })
 }
 

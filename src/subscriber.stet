@@ -1,20 +1,60 @@
 // One subscriber, and the answers that it's owed.
-import ./convert { Outcome }
+import ./convert { Missing, Outcome }
 import ./history { Sample }
 import ./tree { Name, Tree }
 
+const max_held = 1024
+
 // The broker numbers the sightings. `label` is the publisher's own word for what it saw.
-pub data Sighting { number: Int, label: Name, frame: Name, sample: Sample }
+pub data Sighting {
+  number: Int,
+  label: Name,
+  frame: Name,
+  sample: Sample,
+  deadline: MonotonicTime,  // when it stops waiting for links
+}
 
 pub data Answer { sighting: Frozen<Sighting>, outcome: Outcome }
 
-pub type Subscriber { pub readonly frame: Name, pub readonly outbox: List<Answer> = [] }
+// A sighting that waits, and what it waits for.
+pub data Held { sighting: Frozen<Sighting>, missing: Missing }
+
+pub type Subscriber {
+  pub readonly frame: Name,
+  pub readonly held: List<Held> = [],
+  pub readonly outbox: List<Answer> = [],
+}
 
 pub fn Subscriber.new(frame: Name) -> Subscriber { Subscriber { frame } }
 
+// Answers the sighting, or holds it if a later sample may still complete its path.
 pub fn Subscriber.offer(edit self, tree: Tree, sighting: Frozen<Sighting>) {
   outcome = convert.convert(tree, sighting.sample, sighting.frame, @frame)
-  @outbox.push(Answer { sighting, outcome })
+  if outcome is :missing(missing) and missing.may_arrive() and @held.size < max_held {
+    @held.push(Held { sighting, missing })
+  } else {
+    @outbox.push(Answer { sighting, outcome })
+  }
+}
+
+// Offers again each held sighting that `is_affected` picks.
+pub fn Subscriber.retry(edit self, tree: Tree, is_affected: fn(Held) -> Bool) {
+  if not @held.any(is_affected) { return }
+  for held in take replace(edit @held, []) {
+    if is_affected(held) { @offer(tree, held.sighting) } else { @held.push(held) }
+  }
+}
+
+// Answers each held sighting that `is_over` picks with a notice.
+pub fn Subscriber.give_up(edit self, is_over: fn(Held) -> Bool) {
+  @outbox.append(@held.filter(is_over).map(Held.notice))
+  @held.retain(held => not is_over(held))
+}
+
+fn Held.notice(self) -> Answer { Answer { sighting: @sighting, outcome: :missing(@missing) } }
+
+pub fn Subscriber.next_deadline(self) -> MonotonicTime? {
+  @held.map(held => held.sighting.deadline).min()
 }
 
 pub fn Subscriber.take_answers(edit self) -> List<Answer> { replace(edit @outbox, []) }

@@ -47,7 +47,8 @@ fn run_command(command: Command, edit subscription: Subscription?) -> Text {
     :move(child, parent, sample) =>
       protocol.refusal_line(Hub.add_sample(child, parent, sample) else return "ok\n")
     :see(label, frame, sample) => {
-      number = Hub.publish(label, frame, sample) else return "error out_of_numbers\n"
+      number =
+        Hub.publish(label, frame, sample, Clock.monotonic()) else return "error out_of_numbers\n"
       "ok {number}\n"
     }
     :subscribe(frame) => {
