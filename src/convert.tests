@@ -1,8 +1,11 @@
 import ./helpers { is_near, placed, sample }
+import ./tree { Update }
 
 fn tree_of(samples: [(Name, Name, Sample)]) -> Tree {
   var tree = Tree()
-  for (child, parent, next) in samples { expect tree.add_sample(child, parent, next) is none }
+  for (child, parent, next) in samples {
+    expect tree.add_sample(Update { child, parent, motion: :moving, sample: next }) is none
+  }
 
   tree
 }

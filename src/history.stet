@@ -8,7 +8,11 @@ pub type Time = Int where 0 <= it
 
 pub data Sample { time: Time, pose: Pose }
 
-pub type History { pub readonly samples: Deque<Sample> }
+// A moving link is interpolated. A fixed one keeps each pose until its next sample, if it gets one,
+// as a camera's mount does until it's calibrated again.
+pub type Motion = moving | fixed
+
+pub type History { pub readonly motion: Motion, pub readonly samples: Deque<Sample> }
   claim 1 <= @samples.size <= max_samples
   claim is_in_order(@samples.items())
 
@@ -21,7 +25,9 @@ spec fn is_in_order(samples: [Sample]) -> Bool {
 // Why a link has no pose at some time: its samples end before that time, or begin after it.
 pub type Gap = late | too_old
 
-pub fn History.new(first: Sample) -> History { History { samples: Deque.of([first]) } }
+pub fn History.new(motion: Motion, first: Sample) -> History {
+  History { motion, samples: Deque.of([first]) }
+}
 
 pub fn History.oldest(self) -> Sample { @samples[0] }
 
@@ -41,9 +47,12 @@ pub fn History.add(edit self, sample: Sample) -> Bool {
 // Returns none if the samples cover the time.
 pub fn History.gap_at(self, time: Time) -> Gap? {
   claim (result == :too_old) == every sample in @samples.items() { time < sample.time }
-  claim (result == :late) == every sample in @samples.items() { sample.time < time }
+  claim (result == :late)
+    == (@motion is :moving and every sample in @samples.items() { sample.time < time })
 
-  if time < @oldest().time { :too_old } else if time > @latest().time { :late } else { none }
+  if time < @oldest().time { return :too_old }
+  if @motion is :moving and time > @latest().time { return :late }
+  none
 }
 
 pub fn History.pose_at(self, time: Time) -> Pose {
@@ -51,7 +60,7 @@ pub fn History.pose_at(self, time: Time) -> Pose {
 
   index = @last_index_by(time)
   before = @samples[index]
-  if before.time == time { return before.pose }
+  if @motion is :fixed or before.time == time { return before.pose }
   interpolate(before, @samples[index + 1], time)
 }
 

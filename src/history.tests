@@ -1,7 +1,7 @@
 import ./helpers { is_near, placed, sample }
 
-fn history_of(samples: [Sample]) -> History {
-  var history = History(samples[0])
+fn history_of(samples: [Sample], motion: Motion = :moving) -> History {
+  var history = History(motion, samples[0])
   for next in samples[1..] { expect history.add(next) }
 
   history
@@ -21,6 +21,13 @@ test "there's no pose even a microsecond outside the samples" {
   expect history.gap_at(99) == :too_old
   expect history.gap_at(each(100, 150, 200)) is none
   expect history.gap_at(201) == :late
+}
+
+test "a fixed link keeps each pose from its time until the next" {
+  history = history_of([sample(100, 1.0), sample(200, 2.0)], :fixed)
+  expect history.gap_at(99) == :too_old
+  expect history.pose_at(each(100, 199)) == placed(1.0, 0.0)
+  expect history.pose_at(each(200, Int.max_value())) == placed(2.0, 0.0)
 }
 
 test "a joint turns the short way, whichever sign its quaternion has" {

@@ -7,7 +7,7 @@ must not panic
 import tasks
 import ./history { Sample }
 import ./subscriber { Answer, Held, Sighting, Subscriber }
-import ./tree { Name, Refusal, Tree }
+import ./tree { Name, Refusal, Tree, Update }
 
 const max_subscribers = 64
 
@@ -45,21 +45,21 @@ fn wake(id: SubscriberId, subscriber: Subscriber) {
 }
 
 // Adds a link's sample, and releases the sightings that were waiting for it.
-pub fn Broker.add_sample(edit self, child: Name, parent: Name, sample: Sample) -> Refusal? {
-  is_new_link = not @tree.links.has(child)
-  if @tree.add_sample(child, parent, sample) is some(refusal) { return refusal }
+pub fn Broker.add_sample(edit self, update: Update) -> Refusal? {
+  is_new_link = not @tree.links.has(update.child)
+  if @tree.add_sample(update) is some(refusal) { return refusal }
   for id, edit subscriber in @subscribers {
-    subscriber.retry(@tree, held => is_new_link or was_waiting_for(held, child, sample))
+    subscriber.retry(@tree, held => is_new_link or was_waiting_for(held, update))
     wake(id, subscriber)
   }
 
   none
 }
 
-fn was_waiting_for(held: Held, child: Name, sample: Sample) -> Bool {
-  held.sighting.sample.time <= sample.time
+fn was_waiting_for(held: Held, update: Update) -> Bool {
+  held.sighting.sample.time <= update.sample.time
     and held.missing is :no_sample(awaited, _, _)
-    and awaited == child
+    and awaited == update.child
 }
 
 // Offers a sighting to every subscriber, and returns its number, or none if the numbers have run

@@ -65,6 +65,25 @@ test "each subscriber gets a sighting in its own frame, or a notice" {
   })
 }
 
+test "a fixed link isn't waited for, and a new calibration leaves the past alone" {
+  with_server(() => {
+    subscribe("floor")
+    expect send("camera", "fix camera floor 0 5 0 0 0 0 0 1\n") == "ok\n"
+    expect send("camera", "fix camera floor 1000 6 0 0 0 0 0 1\n") == "ok\n"
+    _ = see("camera", "camera 999", 1) + see("camera", "camera 9000", 1)
+    expect receive("floor")
+      == "seen 1 part camera 999 6 0 0 0 0 0 1\nseen 2 part camera 9000 7 0 0 0 0 0 1\n"
+  })
+}
+
+test "a link can't change between moving and fixed" {
+  with_server(() => {
+    _ = send("a", "fix camera floor 0 0 0 0 0 0 0 1\n") + move("a", "arm floor 0")
+    expect move("a", "camera floor 1") == "error is_fixed\n"
+    expect send("a", "fix arm floor 1 0 0 0 0 0 0 1\n") == "error is_moving\n"
+  })
+}
+
 test "a sighting waits for each late link on its path, and only for those" {
   with_server(() => {
     subscribe("arm")

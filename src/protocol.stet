@@ -1,14 +1,14 @@
 // The lines that clients send, and the lines that they're sent.
 import ./convert { Missing }
-import ./history { Sample, Time }
+import ./history { Motion, Sample, Time }
 import ./pose { Pose }
 import ./subscriber { Answer }
-import ./tree { Name, Refusal }
+import ./tree { Name, Refusal, Update }
 
 const decimal_places = 9
 
 pub type Command =
-  | move(child: Name, parent: Name, sample: Sample)
+  | update(Update)
   | see(label: Name, frame: Name, sample: Sample)
   | subscribe(frame: Name)
 
@@ -19,12 +19,22 @@ pub fn parse_command(line: [u8]) -> Command {
   text = line.utf8() else fail Malformed.bad_command
   words = text.words().list()
   match words {
-    ["move", child, parent, _, ..] =>
-      :move(parse_name(child), parse_name(parent), parse_sample(words[3], words[4..]))
+    ["move", ..] => :update(parse_update(:moving, words[1..]))
+    ["fix", ..] => :update(parse_update(:fixed, words[1..]))
     ["see", label, frame, _, ..] =>
       :see(parse_name(label), parse_name(frame), parse_sample(words[3], words[4..]))
     ["subscribe", frame] => :subscribe(parse_name(frame))
     else => fail Malformed.bad_command
+  }
+}
+
+fn parse_update(motion: Motion, words: [Str]) -> Update {
+  [child, parent, time, ..] = words else fail Malformed.bad_command
+  Update {
+    child: parse_name(child),
+    parent: parse_name(parent),
+    motion,
+    sample: parse_sample(time, words[3..]),
   }
 }
 
@@ -50,6 +60,7 @@ fn parse_pose(words: [Str]) -> Pose? {
 pub fn refusal_line(refusal: Refusal) -> Text {
   match refusal {
     :has_parent(parent) => "error has_parent {parent}\n"
+    :has_motion(motion) => "error is_{motion.name}\n"
     :forms_loop => "error forms_loop\n"
     :out_of_order => "error out_of_order\n"
     :too_many_links => "error too_many_links\n"

@@ -1,7 +1,11 @@
 import ./helpers { is_near, placed, sample }
 
-expect parse_command("move arm/1  floor 7 1 -2.5e0 0 0 0 0 1")
-  == :move("arm/1", "floor", sample(7, 1.0, -2.5))
+expect parse_command("move arm/1  floor 7 1 -2.5e0 0 0 0 0 1") == :update(Update {
+  child: "arm/1",
+  parent: "floor",
+  motion: :moving,
+  sample: sample(7, 1.0, -2.5),
+})
 
 expect parse_command(each("", "move", "move a b", "MOVE a b 0 0 0 0 0 0 0 1")) fails :bad_command
 

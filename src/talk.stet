@@ -44,8 +44,7 @@ fn next_line(edit connection: listener.Connection, subscriber: SubscriberId?) ->
 
 fn run_command(command: Command, edit subscription: Subscription?) -> Text {
   match command {
-    :move(child, parent, sample) =>
-      protocol.refusal_line(Hub.add_sample(child, parent, sample) else return "ok\n")
+    :update(update) => protocol.refusal_line(Hub.add_sample(update) else return "ok\n")
     :see(label, frame, sample) => {
       number =
         Hub.publish(label, frame, sample, Clock.monotonic()) else return "error out_of_numbers\n"

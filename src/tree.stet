@@ -1,5 +1,5 @@
 // The cell's coordinate frames, and the links that join them into trees.
-import ./history { History, Sample }
+import ./history { History, Motion, Sample }
 
 const max_name_size = 64
 const max_links = 256
@@ -16,7 +16,15 @@ pub type Link { pub readonly parent: Name, pub readonly history: History }
 // and one that has no link is the root of its tree.
 pub type Tree { pub readonly links: Map<Name, Link> = Map() }
 
-pub type Refusal = has_parent(Name) | forms_loop | out_of_order | too_many_links
+// What a device says about one link.
+pub data Update { child: Name, parent: Name, motion: Motion, sample: Sample }
+
+pub type Refusal =
+  | has_parent(Name)
+  | has_motion(Motion)
+  | forms_loop
+  | out_of_order
+  | too_many_links
 
 pub fn Tree.new() -> Tree { Tree {} }
 
@@ -42,14 +50,16 @@ pub fn Tree.lineage(self, frame: Name) -> List<Name> {
 }
 
 // Adds a sample to the link from the child to the parent. The first one makes the link.
-pub fn Tree.add_sample(edit self, child: Name, parent: Name, sample: Sample) -> Refusal? {
+pub fn Tree.add_sample(edit self, update: Update) -> Refusal? {
+  Update { child, parent, motion, sample } = update
   if edit @links.get(child) is some(link) {
     if link.parent != parent { return :has_parent(link.parent) }
+    if link.history.motion != motion { return :has_motion(link.history.motion) }
     return if link.history.add(sample) { none } else { :out_of_order }
   }
 
   if @lineage(parent).has(child) { return :forms_loop }
   if @links.size >= max_links { return :too_many_links }
-  @links[child] = Link { parent, history: History(sample) }
+  @links[child] = Link { parent, history: History(motion, sample) }
   none
 }

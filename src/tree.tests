@@ -1,7 +1,7 @@
 import ./helpers { sample }
 
 fn Tree.link(edit self, child: Name, parent: Name) -> Refusal? {
-  @add_sample(child, parent, sample(0))
+  @add_sample(Update { child, parent, motion: :moving, sample: sample(0) })
 }
 
 test "a frame keeps its first parent" {
