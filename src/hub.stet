@@ -16,6 +16,7 @@ const sighting_published = tasks.Notify.new()
 
 pub shared port Hub = Broker {
   add_sample,
+  unlink,
   publish,
   expire,
   next_deadline,
@@ -60,6 +61,19 @@ fn was_waiting_for(held: Held, update: Update) -> Bool {
   held.sighting.sample.time <= update.sample.time
     and held.missing is :no_sample(awaited, _, _)
     and awaited == update.child
+}
+
+// Returns false if the frame has no link.
+pub fn Broker.unlink(edit self, child: Name) -> Bool {
+  if not @tree.unlink(child) { return false }
+
+  // Held sightings may now be missing another link than they were, and their notices must say so.
+  for id, edit subscriber in @subscribers {
+    subscriber.retry(@tree, _ => true)
+    wake(id, subscriber)
+  }
+
+  true
 }
 
 // Offers a sighting to every subscriber, and returns its number, or none if the numbers have run

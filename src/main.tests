@@ -84,6 +84,30 @@ test "a link can't change between moving and fixed" {
   })
 }
 
+test "a tool moves to another arm, and its new link isn't used for earlier sightings" {
+  with_server(() => {
+    subscribe("right")
+    _ = move("robot", "left right 0", 10) + move("robot", "left right 900", 10)
+    _ = move("robot", "tool left 100", 1)
+    _ = see("camera", "tool 200") + see("camera", "tool 300")
+    expect send("robot", "unlink tool\nunlink tool\n") == "ok\nerror no_link\n"
+    expect receive("right") == ""
+
+    expect move("robot", "tool right 300", 2) == "ok\n"
+    expect receive("right")
+      == "missing 1 part tool 200 too_old tool right\nseen 2 part tool 300 2 0 0 0 0 0 1\n"
+  })
+}
+
+test "a notice names what is missing when it's sent" {
+  with_server(() => {
+    subscribe("arm")
+    _ = move("robot", "arm floor 0") + see("camera", "floor 5") + send("robot", "unlink arm\n")
+    wait(10s)
+    expect receive("arm") == "missing 1 part floor 5 unlinked floor arm\n"
+  })
+}
+
 test "a sighting waits for each late link on its path, and only for those" {
   with_server(() => {
     subscribe("arm")

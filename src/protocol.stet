@@ -9,6 +9,7 @@ const decimal_places = 9
 
 pub type Command =
   | update(Update)
+  | unlink(child: Name)
   | see(label: Name, frame: Name, sample: Sample)
   | subscribe(frame: Name)
 
@@ -21,6 +22,7 @@ pub fn parse_command(line: [u8]) -> Command {
   match words {
     ["move", ..] => :update(parse_update(:moving, words[1..]))
     ["fix", ..] => :update(parse_update(:fixed, words[1..]))
+    ["unlink", child] => :unlink(parse_name(child))
     ["see", label, frame, _, ..] =>
       :see(parse_name(label), parse_name(frame), parse_sample(words[3], words[4..]))
     ["subscribe", frame] => :subscribe(parse_name(frame))

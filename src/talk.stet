@@ -45,6 +45,7 @@ fn next_line(edit connection: listener.Connection, subscriber: SubscriberId?) ->
 fn run_command(command: Command, edit subscription: Subscription?) -> Text {
   match command {
     :update(update) => protocol.refusal_line(Hub.add_sample(update) else return "ok\n")
+    :unlink(child) => if Hub.unlink(child) { "ok\n" } else { "error no_link\n" }
     :see(label, frame, sample) => {
       number =
         Hub.publish(label, frame, sample, Clock.monotonic()) else return "error out_of_numbers\n"

@@ -63,3 +63,7 @@ pub fn Tree.add_sample(edit self, update: Update) -> Refusal? {
   @links[child] = Link { parent, history: History(motion, sample) }
   none
 }
+
+// Forgets the child's link and its samples, which makes the child a root. Returns false if it was
+// one already.
+pub fn Tree.unlink(edit self, child: Name) -> Bool { @links.swap_remove(child) is not none }

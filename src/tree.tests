@@ -27,3 +27,14 @@ test "a full tree refuses only new links" {
   expect tree.link("camera", "joint0") == :too_many_links
   expect tree.link("joint1", "joint0") is none
 }
+
+test "an unlinked frame keeps its children, and may take any parent outside them" {
+  var tree = Tree()
+  expect tree.link("hand", "arm") is none
+  expect tree.link("arm", "floor") is none
+  expect tree.unlink("arm")
+  expect not tree.unlink("arm")
+  expect tree.link("arm", "hand") == :forms_loop
+  expect tree.link("floor", "hand") is none
+  expect tree.lineage("floor") == ["floor", "hand", "arm"]
+}
