@@ -6,7 +6,7 @@ must not panic
 
 import tasks
 import ./history { Sample }
-import ./subscriber { Answer, Held, Sighting, Subscriber }
+import ./subscriber { Batch, Held, Sighting, Subscriber }
 import ./tree { Name, Refusal, Tree, Update }
 
 const max_subscribers = 64
@@ -21,6 +21,7 @@ pub shared port Hub = Broker {
   expire,
   next_deadline,
   subscribe,
+  close,
   unsubscribe,
   has_answers,
   take_answers,
@@ -120,14 +121,19 @@ pub fn Broker.subscribe(edit self, frame: Name) -> SubscriberId? {
   none
 }
 
+// Stops a subscriber's sightings. All that it's still owed will be in its next batch.
+pub fn Broker.close(edit self, id: SubscriberId) {
+  if edit @subscribers.get(id) is some(subscriber) { subscriber.close() }
+}
+
 pub fn Broker.unsubscribe(edit self, id: SubscriberId) { @subscribers.swap_remove(id) }
 
 pub fn Broker.has_answers(self, id: SubscriberId) -> Bool {
   @subscribers.get(id) is some(subscriber) and not subscriber.outbox.is_empty()
 }
 
-pub fn Broker.take_answers(edit self, id: SubscriberId) -> List<Answer> {
-  edit subscriber = @subscribers.get(id) else return []
+pub fn Broker.take_answers(edit self, id: SubscriberId) -> Batch {
+  edit subscriber = @subscribers.get(id) else return Batch { answers: [], is_last: true }
   subscriber.take_answers()
 }
 

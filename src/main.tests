@@ -1,7 +1,7 @@
 // These tests run the real main on a simulated network and clock, so a wait takes no time and a
 // race can be repeated.
 import tasks
-import server/scenarios { checkpoint, close, send_sigterm, wait, write_bytes }
+import server/scenarios { checkpoint, close, send_sigterm, wait, write_bytes, write_bytes_until }
 
 with scenarios
 
@@ -244,5 +244,65 @@ test "a shutdown doesn't wait for an idle client" {
     elapsed_ms = checkpoint().at - since.at
     expect elapsed_ms < 1000
     expect receive("a") == "bye shutting_down\n"
+  })
+}
+
+const held_notice = "missing 1 part floor 5 unlinked floor arm\n"
+
+test "a shutdown first answers the held sightings" {
+  with_server(() => {
+    subscribe("arm")
+    _ = see("camera", "floor 5")
+    send_sigterm()
+    expect receive("arm") == "{held_notice}bye shutting_down\n"
+  })
+}
+
+test "a subscriber's bad line first answers its held sightings" {
+  (line, reason) = each(("wave", "bad_command"), ("x".repeat(1025), "too_long"))
+  with_server(() => {
+    subscribe("arm")
+    _ = see("camera", "floor 5")
+    expect send("arm", "{line}\n") == "{held_notice}bye {reason}\n"
+  })
+}
+
+test "a subscriber that's partway through a line is still sent its answers" {
+  with_server(() => {
+    expect send("arm", "subscribe arm\nunli") == "ok\n"
+    _ = see("camera", "arm 5")
+    expect receive("arm") == "seen 1 part arm 5 0 0 0 0 0 0 1\n"
+    expect send("arm", "nk arm\n") == "error no_link\n"
+  })
+}
+
+test "a subscriber that stops reading delays nobody, and what it does get has no holes" {
+  set_time_limit(120s)
+  with_server(() => {
+    subscribe("arm")
+    expect send("stalled", "subscribe arm\n") == "ok\n"
+    for _ in 0..15 {
+      expect send("camera", "see part arm 5 0 0 0 0 0 0 1\n".repeat(1000)).lines().size == 1000
+      expect receive("arm").lines().size == 1000
+    }
+
+    reply = write_bytes_until("stalled", "", 10s, _ => false)
+    text = reply.bytes().utf8_lossy()
+    count = text.lines().size - 1
+    expect reply.is_closed() and 10_000 <= count < 15_000
+    expect text
+      == List.filled_by(count, i => "seen {i + 1} part arm 5 0 0 0 0 0 0 1\n").join("")
+        + "bye too_slow\n"
+  })
+}
+
+test "a sighting that there's no room to hold gets its notice at once" {
+  with_server(() => {
+    subscribe("arm")
+    _ = send("camera", "see part floor 5 0 0 0 0 0 0 1\n".repeat(1025))
+    expect receive("arm") == "missing 1025 part floor 5 unlinked floor arm\n"
+    _ = move("robot", "arm floor 5")
+    expect receive("arm")
+      == List.filled_by(1024, i => "seen {i + 1} part floor 5 0 0 0 0 0 0 1\n").join("")
   })
 }

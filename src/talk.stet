@@ -3,26 +3,44 @@ import net
 import tasks
 import server/listener
 import ./hub { Hub, SubscriberId }
-import ./protocol { Command }
+import ./protocol { Command, Malformed }
+import ./subscriber { Answer }
 
 const max_line_size = 1024
+const answers_per_write = 256
 
 pub const options: listener.Options = listener.Options {
   read_timeout: 60s,
   shutdown_timeout: 4s,
-  limits: tasks.Limits { cpu: :per_slice(10s), memory: 1 << 20 },
+  limits: tasks.Limits { cpu: :per_slice(10s), memory: 16 << 20 },  // A full outbox fits.
 }
 
 // However the connection ends, even in a panic, this is dropped, and that runs the cleanup.
 unique type Subscription { id: SubscriberId } cleanup Hub.unsubscribe(id)
 
+data TooSlow {}
+
 pub fn handle_connection(edit connection: listener.Connection) {
   var subscription: Subscription? = none
-  loop {
-    line = next_line(edit connection, subscription?.id)
+  run_commands(edit connection, edit subscription) catch e {
+    // However the session ends, a subscriber is first sent all that it's owed.
+    if subscription?.id is some(id) and e is not listener.EndReason(:aborted) {
+      Hub.close(id)
+      send_answers(edit connection, Hub.take_answers(id).answers)
+    }
 
-    // A bad line closes the connection, since the client may be speaking some other protocol.
-    command = protocol.parse_command(line) catch e { return connection.send("bye {e.name}\n") }
+    match e {
+      // A bad line closes the connection, since the client may be speaking some other protocol.
+      Malformed(malformed) => connection.send("bye {malformed.name}\n")
+      TooSlow(_) => connection.send("bye too_slow\n")
+      listener.EndReason(reason) => fail reason
+    }
+  }
+}
+
+fn run_commands(edit connection: listener.Connection, edit subscription: Subscription?) {
+  loop {
+    command = protocol.parse_command(next_line(edit connection, subscription?.id))
     connection.send(run_command(command, edit subscription))
 
     // An arm may only listen, and a camera may see nothing for hours. TCP keepalive drops the dead.
@@ -35,11 +53,20 @@ fn next_line(edit connection: listener.Connection, subscriber: SubscriberId?) ->
   connection.mark_idle()  // A shutdown doesn't wait for a connection that is between requests.
   id = subscriber else return connection.read_line(max_line_size)
   loop {
-    connection.send(Hub.take_answers(id).map(protocol.answer_line).join(""))
-    connection.mark_idle()
+    batch = Hub.take_answers(id)
+    send_answers(edit connection, batch.answers)
+    if batch.is_last { fail TooSlow {} }
     line = connection.read_line_or(max_line_size, hub.wake_key(id), () => Hub.has_answers(id))
     return line else continue
   }
+}
+
+fn send_answers(edit connection: listener.Connection, answers: [Answer]) {
+  for chunk in answers.chunks(answers_per_write) {
+    connection.send(chunk.map(protocol.answer_line).join(""))
+  }
+
+  connection.mark_idle()
 }
 
 fn run_command(command: Command, edit subscription: Subscription?) -> Text {
