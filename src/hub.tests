@@ -1,0 +1,161 @@
+// Takes random steps in a Broker and in model.tests, and compares every reply and every answer.
+import vectors { vec3 }
+import ./model { Cell, Placement, Point, Report }
+import ./pose { Pose }
+import ./protocol
+import ./subscriber { Answer }
+
+const hold_ms = 30
+
+// With so few frames and times, steps often meet.
+type Frame = a | b | c | d | e
+type Tick = Int where 0 <= it <= 8
+type Shift = Int where -4 <= it <= 4
+
+data Place { x: Shift, y: Shift, z: Shift, turn: Shift }
+
+type Step =
+  | link(child: Frame, parent: Frame, is_fixed: Bool, time: Tick, place: Place)
+  | advance(child: Frame, ticks: Tick, place: Place)  // another sample for a link that exists
+  | unlink(Frame)
+  | see(Frame, Tick, Place)
+  | wait(Tick)
+  | subscribe(Frame)
+  | leave(Frame)
+
+// A sighting that a subscriber hasn't had its answer to.
+data Debt { viewer: Frame, number: Int, frame: Frame, time: Int, place: Place, deadline_ms: Int }
+
+type Run {
+  broker: Broker = new(Duration.from_ms(hold_ms)),
+  cell: Cell = Cell {},
+  viewers: Map<Frame, SubscriberId> = Map(),
+  debts: List<Debt> = [],
+  sighting_count: Int = 0,
+  start: MonotonicTime,
+  now_ms: Int = 0,
+}
+
+// No two angles are half a turn apart, so the shorter way is the one that the model takes.
+fn Place.in_model(self, frame: Frame) -> Placement {
+  Placement { offset: [F64(@x), F64(@y), F64(@z)], axis: Int(frame) % 3, degrees: F64(@turn * 22) }
+}
+
+fn Place.pose(self, frame: Frame) -> Pose {
+  Placement { offset, axis, degrees } = @in_model(frame)
+  var rotation = [0.0, 0.0, 0.0, (degrees / 2.0).to_radians().cos()]
+  rotation[axis] = (degrees / 2.0).to_radians().sin()
+  pose.of(offset, rotation) else panic("not a pose")
+}
+
+fn Run.now(self) -> MonotonicTime { @start + Duration.from_ms(@now_ms) }
+
+fn Run.report(edit self, child: Frame, parent: Name, is_fixed: Bool, time: Int, place: Place) {
+  refusal = @broker.add_sample(Update {
+    child: child.name,
+    parent,
+    motion: if is_fixed { :fixed } else { :moving },
+    sample: Sample { time, pose: place.pose(child) },
+  })
+
+  report = Report { child: child.name, parent, is_fixed, time, placement: place.in_model(child) }
+  expect (refusal.map(protocol.refusal_line) else "ok\n") == @cell.report(report)
+}
+
+fn Run.see(edit self, frame: Frame, time: Int, place: Place) {
+  @sighting_count += 1
+  number = @sighting_count
+  expect @broker.publish("part", frame.name, Sample { time, pose: place.pose(frame) }, @now())
+    == number
+  for viewer in @viewers.keys() {
+    @debts.push(Debt { viewer, number, frame, time, place, deadline_ms: @now_ms + hold_ms })
+  }
+}
+
+fn Run.step(edit self, step: Step) {
+  match step {
+    :link(child, parent, is_fixed, time, place) =>
+      @report(child, parent.name, is_fixed, time, place)
+    :advance(child, ticks, place) => {
+      last = @cell.reports.last_where(it => it.child == child.name) else return
+      @report(child, last.parent, last.is_fixed, last.time + ticks, place)
+    }
+    :unlink(child) => expect @broker.unlink(child.name) == @cell.unlink(child.name)
+    :see(frame, time, place) => @see(frame, time, place)
+    :wait(ticks) => {
+      @now_ms += 5 * ticks
+      @broker.expire(@now())
+    }
+    :subscribe(viewer) => {
+      if @viewers.has(viewer) { return }
+      @viewers[viewer] = @broker.subscribe(viewer.name) else panic("no room")
+    }
+    :leave(viewer) => {
+      @broker.unsubscribe(@viewers.swap_remove(viewer) else return)
+      @debts.retain(debt => debt.viewer != viewer)
+    }
+  }
+}
+
+fn Run.notices(self, debt: Debt) -> List<Text> {
+  @cell.notices(debt.frame.name, debt.viewer.name, debt.time)
+}
+
+fn Run.is_due(self, debt: Debt) -> Bool {
+  notices = @notices(debt)
+  notices.is_empty() or notices.any(it => it.starts_with("too_old")) or debt.deadline_ms <= @now_ms
+}
+
+fn Run.check_answer(self, debt: Debt, answer: Answer) {
+  :converted(converted) = answer.outcome else {
+    heading = "missing {debt.number} part {debt.frame.name} {debt.time}"
+    expect @notices(debt).map(it => "{heading} {it}\n").has(protocol.answer_line(answer))
+    return
+  }
+
+  // Two poses are the same if they put three corners of a triangle in the same places.
+  corners: [Point; 3] = [[0.0, 0.0, 0.0], [1.0, 0.0, 0.0], [0.0, 1.0, 0.0]]
+  for corner in corners {
+    seen = debt.place.in_model(debt.frame).outward(corner)
+    [x, y, z] = @cell.carry(seen, debt.frame.name, debt.viewer.name, debt.time)
+    error = converted.transform_point(vec3(corner[0], corner[1], corner[2])) - vec3(x, y, z)
+    expect error.length() < 1e-9
+  }
+}
+
+// Each subscriber has to have just the answers that are due, and no others.
+fn Run.check(edit self) {
+  for viewer, id in copy @viewers {
+    answers = @broker.take_answers(id).answers.sorted_by(it => it.sighting.number)
+    due = @debts.filter(debt => debt.viewer == viewer and @is_due(debt))
+    expect answers.map(it => it.sighting.number) == due.map(it => it.number)
+    for i, debt in due { @check_answer(debt, answers[i]) }
+  }
+
+  @debts = @debts.filter(debt => not @is_due(debt))
+  expect @broker.next_deadline().map(it => (it - @start).ms())
+    == @debts.map(it => it.deadline_ms).min()
+}
+
+fn run(steps: [Step]) {
+  var state = Run { start: Clock.monotonic() }
+  for step in Frame.all.map(frame => Step.subscribe(frame)) + steps + [:wait(8)] {
+    state.step(step)
+    state.check()
+  }
+
+  expect state.debts.is_empty()
+}
+
+test "the broker agrees with the model" (steps: List<Step>) { run(steps) }
+
+// Random links seldom make a long path, so this starts with two arms of two joints each.
+test "the broker agrees with the model in a linked cell" (places: [Place; 8], steps: List<Step>) {
+  links: [(Frame, Frame); 4] = [(:b, :a), (:c, :b), (:d, :a), (:e, :d)]
+  var setup = List<Step>()
+  for i, (child, parent) in links {
+    setup.extend([:link(child, parent, false, 1, places[i]), :advance(child, 4, places[i + 4])])
+  }
+
+  run(setup + steps)
+}
