@@ -9,7 +9,9 @@ import ./history { Sample }
 import ./subscriber { Batch, Held, Sighting, Subscriber }
 import ./tree { Name, Refusal, Tree, Update }
 
-const max_subscribers = 64
+// One sample may release every held sighting while all clients wait. That work is this limit times
+// the limits on held sightings and on links, so run test/load.py before raising any of them.
+const max_subscribers = 32
 
 const answers_added = tasks.Notify.new()
 const sighting_published = tasks.Notify.new()

@@ -205,7 +205,7 @@ test "a subscription starts with the next sighting, and a connection has only on
 
 test "a subscriber that leaves makes room for another" {
   with_server(() => {
-    for i in 0..64 { subscribe("arm{i}") }
+    for i in 0..32 { subscribe("arm{i}") }
 
     expect send("extra", "subscribe extra\n") == "error too_many_subscribers\n"
     close("arm7")
@@ -299,10 +299,10 @@ test "a subscriber that stops reading delays nobody, and what it does get has no
 test "a sighting that there's no room to hold gets its notice at once" {
   with_server(() => {
     subscribe("arm")
-    _ = send("camera", "see part floor 5 0 0 0 0 0 0 1\n".repeat(1025))
-    expect receive("arm") == "missing 1025 part floor 5 unlinked floor arm\n"
+    _ = send("camera", "see part floor 5 0 0 0 0 0 0 1\n".repeat(513))
+    expect receive("arm") == "missing 513 part floor 5 unlinked floor arm\n"
     _ = move("robot", "arm floor 5")
     expect receive("arm")
-      == List.filled_by(1024, i => "seen {i + 1} part floor 5 0 0 0 0 0 0 1\n").join("")
+      == List.filled_by(512, i => "seen {i + 1} part floor 5 0 0 0 0 0 0 1\n").join("")
   })
 }

@@ -3,7 +3,7 @@ import ./convert { Missing, Outcome }
 import ./history { Sample }
 import ./tree { Name, Tree }
 
-const max_held = 1024
+const max_held = 512
 const max_unsent = 10_000
 
 // The broker numbers the sightings. `label` is the publisher's own word for what it saw.

@@ -1,0 +1,129 @@
+#!/usr/bin/env python3
+"""Runs the built broker on real sockets: a working cell, a burst, and every limit at once."""
+import math
+import os
+import socket
+import subprocess
+import time
+from concurrent.futures import ThreadPoolExecutor
+from contextlib import contextmanager
+
+PORT = int(os.environ["PORT"])
+UNTURNED = "0 0 0 1"
+pool = ThreadPoolExecutor(max_workers=8)
+
+
+@contextmanager
+def broker(title, hold):
+    command = [os.environ["PROGRAM"], "--listen", f"127.0.0.1:{PORT}", "--hold", hold]
+    process = subprocess.Popen(command, stdout=subprocess.PIPE)
+    try:
+        assert process.stdout.readline().startswith(b"listening on")
+        start = time.monotonic()
+        yield
+        print(f"{title}: {time.monotonic() - start:.1f} s")
+        process.terminate()
+        assert process.wait(10) == 0
+    finally:
+        process.kill()
+
+
+class Client:
+    def __init__(self, frame=None):
+        self.socket = socket.create_connection(("127.0.0.1", PORT), timeout=60)
+        self.lines = self.socket.makefile()
+        if frame:
+            assert self.ask([f"subscribe {frame}"]) == [["ok"]]
+
+    def read(self, count):
+        return [self.lines.readline().split() for _ in range(count)]
+
+    def ask(self, lines):
+        """Sends lines without waiting for each reply, and returns the replies."""
+        sending = pool.submit(self.socket.sendall, "".join(f"{line}\n" for line in lines).encode())
+        replies = self.read(len(lines))
+        sending.result()
+        return replies
+
+    def tell(self, lines):
+        for reply in self.ask(lines):
+            assert reply[0] == "ok", reply
+
+
+def working_cell():
+    """Three arms swing at their own speeds, each on its own connection, as a camera watches."""
+    speeds = [0.5, -1.0, 2.0]  # radians a second
+    times = range(137, 3_000_000, 10_000)
+
+    def swing(i):
+        device = Client()
+        device.tell([f"fix gripper{i} arm{i} 0 0.8 0 0 {UNTURNED}"])
+        for now in range(0, 3_001_000, 1000):
+            half = speeds[i] * now / 2e6
+            device.tell([f"move arm{i} floor {now} {i} 2 0 0 0 {math.sin(half)} {math.cos(half)}"])
+
+    with broker("a working cell", hold="60s"):
+        grippers = [Client(f"gripper{i}") for i in range(3)]
+        camera = Client()
+        camera.tell(["fix camera floor 0 0 0 2 1 0 0 0"])  # It looks straight down.
+        arms = [pool.submit(swing, i) for i in range(3)]
+        for now in times:
+            camera.tell([f"see part camera {now} {now / 1e7} 0.25 1.5 {UNTURNED}"])
+        for i, gripper in enumerate(grippers):
+            arms[i].result()
+            answers = sorted(gripper.read(len(times)), key=lambda words: int(words[1]))
+            for number, (now, words) in enumerate(zip(times, answers), 1):
+                assert words[:5] == ["seen", str(number), "part", "camera", str(now)], words
+                angle, x, y = speeds[i] * now / 1e6, now / 1e7 - i, -0.25 - 2
+                cos, sin = math.cos(angle), math.sin(angle)
+                expected = (x * cos + y * sin - 0.8, y * cos - x * sin, 0.5)
+                assert math.dist(expected, [float(word) for word in words[5:8]]) < 1e-8, words
+
+
+def burst():
+    """A subscriber that reads keeps up with a flood, beside one that doesn't and is cut off."""
+    count = 200_000
+    batch = 10_000  # as far as a subscriber may fall behind
+    label = "p" * 64
+
+    def answer(number):
+        return f"seen {number} {label} arm 5 1 2 3 {UNTURNED}".split()
+
+    with broker("a burst", hold="250ms"):
+        reader, stalled, camera = Client("arm"), Client("arm"), Client()
+        for first in range(1, count, batch):
+            reading = pool.submit(reader.read, batch)
+            camera.tell([f"see {label} arm 5 1 2 3 {UNTURNED}"] * batch)
+            assert reading.result() == [answer(first + i) for i in range(batch)]
+        *answers, goodbye = [line.split() for line in stalled.lines]
+        assert goodbye == ["bye", "too_slow"]
+        assert answers == [answer(i + 1) for i in range(len(answers))]
+
+
+def every_limit():
+    """One sample releases the most sightings, for the most subscribers, along the longest path."""
+    frames = [str(i).rjust(64, "f") for i in range(257)]
+
+    def move(i, now):
+        return f"move {frames[i + 1]} {frames[i]} {now} 1 0 0 0 0 0 1"
+
+    with broker("every limit", hold="10m"):
+        robot = Client()
+        for i in range(256):
+            robot.tell([move(i, 2 * n) for n in range(4096)])
+        robot.tell([move(i, 9000) for i in range(1, 256)])
+        subscribers = [Client(frames[0]) for _ in range(32)]
+        robot.tell([f"see part {frames[256]} 8999 0 0 0 {UNTURNED}"] * 512)
+        start = time.monotonic()
+        robot.tell([move(0, 9000)])
+        print(f"the release: {time.monotonic() - start:.1f} s")
+        expected = [
+            f"seen {i + 1} part {frames[256]} 8999 256 0 0 {UNTURNED}".split() for i in range(512)
+        ]
+        for subscriber in subscribers:
+            assert subscriber.read(512) == expected
+
+
+working_cell()
+burst()
+every_limit()
