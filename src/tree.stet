@@ -1,4 +1,6 @@
 // The cell's coordinate frames, and the links that join them into trees.
+part proofs/loops
+
 import ./history { History, Motion, Sample }
 
 const max_name_size = 64
@@ -14,7 +16,12 @@ pub type Link { pub readonly parent: Name, pub readonly history: History }
 
 // A link is kept under its child's name, so a frame can't have two parents. Any name is a frame,
 // and one that has no link is the root of its tree.
-pub type Tree { pub readonly links: Map<Name, Link> = Map() }
+pub type Tree {
+  pub readonly links: Map<Name, Link> = Map(),
+  heights: ProofOnly<Heights> = proof_only(Heights {}),
+}
+  // A parent is always higher than its child, which leaves no way to form a loop.
+  claim every child, link in @links { @heights.of(child) < @heights.of(link.parent) }
 
 // What a device says about one link.
 pub data Update { child: Name, parent: Name, motion: Motion, sample: Sample }
@@ -35,6 +42,14 @@ pub spec fn Tree.is_chain(self, frames: [Name]) -> Bool {
   }
 }
 
+// No frame is its own ancestor, however many links lie between.
+pub proof fn has_no_loop(tree: Tree, frames: [Name]) {
+  require tree.is_chain(frames), frames.size > 1
+  claim frames[0] != frames[frames.size - 1]
+
+  chain_rises(tree, frames, frames.size - 1)
+}
+
 // Returns the frame, its parent, and so on up to the root.
 pub fn Tree.lineage(self, frame: Name) -> List<Name> {
   claim @is_chain(result) and result[0] == frame and not @links.has(result[result.size - 1])
@@ -51,6 +66,20 @@ pub fn Tree.lineage(self, frame: Name) -> List<Name> {
 
 // Adds a sample to the link from the child to the parent. The first one makes the link.
 pub fn Tree.add_sample(edit self, update: Update) -> Refusal? {
+  spec parent_and_above = (old self).lineage(update.parent)
+
+  // A new link is only refused if its child is the parent or above it, or if there's no room.
+  claim if not (old @links).has(update.child) {
+    (result == :forms_loop) == parent_and_above.has(update.child)
+      and (result is none)
+        == (not parent_and_above.has(update.child) and old @links.size < max_links)
+  }
+
+  // No link is lost or changes its parent, and a refusal changes nothing.
+  claim every child, link in old @links { @links.get(child)?.parent == link.parent }
+  claim if result is none { @links.get(update.child)?.parent == update.parent }
+  claim if result is not none { identical(self, old self) }
+
   Update { child, parent, motion, sample } = update
   if edit @links.get(child) is some(link) {
     if link.parent != parent { return :has_parent(link.parent) }
@@ -58,8 +87,12 @@ pub fn Tree.add_sample(edit self, update: Update) -> Refusal? {
     return if link.history.add(sample) { none } else { :out_of_order }
   }
 
-  if @lineage(parent).has(child) { return :forms_loop }
+  lineage = @lineage(parent)
+  if lineage.has(child) { return :forms_loop }
   if @links.size >= max_links { return :too_many_links }
+
+  // Lifting the parent and all above it makes room for the child below.
+  @heights = proof_only(@heights.lifted(lineage, @heights.of(child) + 1))
   @links[child] = Link { parent, history: History(motion, sample) }
   none
 }

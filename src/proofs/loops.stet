@@ -1,0 +1,28 @@
+// Why a Tree has no loop. Each frame has a height that exists only in proofs.
+part of tree
+
+spec data Lift { frames: List<Name>, amount: Int } where amount >= 0
+
+spec data Heights { lifts: List<Lift> = [] }
+
+spec fn Heights.of(self, frame: Name) -> Int {
+  claim result >= 0
+
+  @lifts.sum(lift => if lift.frames.has(frame) { lift.amount } else { 0 })
+}
+
+spec fn Heights.lifted(self, frames: [Name], amount: Int) -> Heights {
+  require amount >= 0
+  claim every frame: Name {
+    result.of(frame) == @of(frame) + if frames.has(frame) { amount } else { 0 }
+  }
+
+  Heights { lifts: @lifts + [Lift { frames, amount }] }
+}
+
+proof fn chain_rises(tree: Tree, frames: [Name], index: Int) {
+  require tree.is_chain(frames), 0 < index < frames.size
+  claim tree.heights.of(frames[0]) < tree.heights.of(frames[index])
+
+  if index > 1 { chain_rises(tree, frames, index - 1) }
+}
