@@ -17,6 +17,12 @@ pub type Outcome = converted(Pose) | missing(Missing)
 data Path { from: List<Name>, to: List<Name> }
 
 pub fn convert(tree: Tree, seen: Sample, from: Name, to: Name) -> Outcome {
+  spec needed = find_path(tree, from, to)
+
+  // A pose is converted just when the path is whole, and each link's samples cover its time.
+  claim (result is :converted(_)) == is_complete(tree, needed, seen.time)
+  claim if result is :missing(missing) { is_missing_from(tree, needed, seen.time, missing) }
+
   path = find_path(tree, from, to)
   if missing_link(tree, path, seen.time) is some(missing) { return :missing(missing) }
   source = pose_in_top(tree, path.from, seen.time)
@@ -24,36 +30,10 @@ pub fn convert(tree: Tree, seen: Sample, from: Name, to: Name) -> Outcome {
   :converted(viewer.inverse().times(source.times(seen.pose)))
 }
 
-// Links above the nearest shared frame carry both ends alike, so they're left out. A sighting then
-// doesn't wait for them.
-fn find_path(tree: Tree, from: Name, to: Name) -> Path {
-  claim tree.is_chain(result.from) and result.from[0] == from
-  claim tree.is_chain(result.to) and result.to[0] == to
-
-  var up = tree.lineage(from), down = tree.lineage(to)
-  while up.size > 1 and down.size > 1 and up[up.size - 2] == down[down.size - 2] {
-    invariant tree.is_chain(up) and up[0] == from
-    invariant tree.is_chain(down) and down[0] == to
-
-    up.pop()
-    down.pop()
-  }
-
-  Path { from: up, to: down }
-}
-
-// A link that's too old is named ahead of one that's late, since waiting can't help then.
-fn missing_link(tree: Tree, path: Path, time: Time) -> Missing? {
-  proved require tree.is_chain(path.from) and tree.is_chain(path.to)
-  claim if result is none {
-    is_covered(tree, path.from, time) and is_covered(tree, path.to, time)
-  }
-
-  if top(path.from) != top(path.to) { return :unlinked(top(path.from), top(path.to)) }
-  first_with_gap(tree, path.from, time, :too_old)
-    else first_with_gap(tree, path.to, time, :too_old)
-    else first_with_gap(tree, path.from, time, :late)
-    else first_with_gap(tree, path.to, time, :late)
+spec fn is_complete(tree: Tree, path: Path, time: Time) -> Bool {
+  path.from.last() == path.to.last()
+    and is_covered(tree, path.from, time)
+    and is_covered(tree, path.to, time)
 }
 
 spec fn is_covered(tree: Tree, chain: [Name], time: Time) -> Bool {
@@ -62,8 +42,75 @@ spec fn is_covered(tree: Tree, chain: [Name], time: Time) -> Bool {
   }
 }
 
+// A notice names two different roots that the path ends at, or a link on it that has that gap.
+spec fn is_missing_from(tree: Tree, path: Path, time: Time, missing: Missing) -> Bool {
+  match missing {
+    :unlinked(from_root, to_root) => path.from.last() == from_root
+      and path.to.last() == to_root
+      and from_root != to_root
+      and not tree.links.has(from_root)
+      and not tree.links.has(to_root)
+    :no_sample(_, _, _) =>
+      is_gap_in(tree, path.from, time, missing) or is_gap_in(tree, path.to, time, missing)
+  }
+}
+
+spec fn is_gap_in(tree: Tree, chain: [Name], time: Time, missing: Missing) -> Bool {
+  missing is :no_sample(child, parent, gap)
+    and tree.links.get(child) is some(link)
+    and link.parent == parent
+    and link.history.gap_at(time) == gap
+    and any i in 0..chain.size - 1 { chain[i] == child }
+}
+
+// Links above the nearest shared frame carry both ends alike, so they're left out. A sighting then
+// doesn't wait for them.
+fn find_path(tree: Tree, from: Name, to: Name) -> Path {
+  claim tree.is_chain(result.from) and result.from[0] == from
+  claim tree.is_chain(result.to) and result.to[0] == to
+  claim ends_together_or_at_roots(tree, result.from, result.to)
+  claim not shares_last_link(result.from, result.to)
+
+  var up = tree.lineage(from), down = tree.lineage(to)
+  while up.size > 1 and down.size > 1 and up[up.size - 2] == down[down.size - 2] {
+    invariant tree.is_chain(up) and up[0] == from
+    invariant tree.is_chain(down) and down[0] == to
+    invariant ends_together_or_at_roots(tree, up, down)
+
+    up.pop()
+    down.pop()
+  }
+
+  Path { from: up, to: down }
+}
+
+spec fn ends_together_or_at_roots(tree: Tree, up: [Name], down: [Name]) -> Bool {
+  up.last() is some(a)
+    and down.last() is some(b)
+    and (a == b or not (tree.links.has(a) or tree.links.has(b)))
+}
+
+spec fn shares_last_link(up: [Name], down: [Name]) -> Bool {
+  up.size > 1 and down.size > 1 and up[up.size - 2] == down[down.size - 2]
+}
+
+// A link that's too old is named ahead of one that's late, since waiting can't help then.
+fn missing_link(tree: Tree, path: Path, time: Time) -> Missing? {
+  proved require tree.is_chain(path.from) and tree.is_chain(path.to)
+  proved require ends_together_or_at_roots(tree, path.from, path.to)
+  claim (result is none) == is_complete(tree, path, time)
+  claim if result is some(missing) { is_missing_from(tree, path, time, missing) }
+
+  if top(path.from) != top(path.to) { return :unlinked(top(path.from), top(path.to)) }
+  first_with_gap(tree, path.from, time, :too_old)
+    else first_with_gap(tree, path.to, time, :too_old)
+    else first_with_gap(tree, path.from, time, :late)
+    else first_with_gap(tree, path.to, time, :late)
+}
+
 fn first_with_gap(tree: Tree, chain: [Name], time: Time, gap: Gap) -> Missing? {
   proved require tree.is_chain(chain)
+  claim if result is some(missing) { is_gap_in(tree, chain, time, missing) }
   claim if result is none {
     every i in 0..chain.size - 1 { tree.links[chain[i]].history.gap_at(time) != gap }
   }

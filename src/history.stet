@@ -36,6 +36,14 @@ pub fn History.latest(self) -> Sample { @samples[@samples.size - 1] }
 // Returns false if the sample is out of order. Slipping it in would change poses that subscribers
 // have already been sent. A device that reconnects may repeat its latest sample.
 pub fn History.add(edit self, sample: Sample) -> Bool {
+  // Only the device's own samples are kept, and its newest always is.
+  claim @motion == old @motion
+  claim every kept in @samples.items() {
+    identical(kept, sample) or any earlier in old @samples.items() { identical(kept, earlier) }
+  }
+
+  claim if sample.time > old @latest().time { result and identical(@latest(), sample) }
+
   if sample.time <= @latest().time { return sample == @latest() }
   if @samples.size == max_samples { @samples.pop_front() }
   prove is_in_order(@samples.items())
