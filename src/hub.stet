@@ -6,7 +6,7 @@ must not panic
 
 import tasks
 import ./history { Sample }
-import ./subscriber { Batch, Held, Sighting, Subscriber }
+import ./subscriber { Batch, Held, Sighting, Subscriber, answer_count, held_count }
 import ./tree { Name, Refusal, Tree, Update }
 
 // One sample may release every held sighting while all clients wait. That work is this limit times
@@ -37,6 +37,25 @@ pub type Broker {
   tree: Tree,
   subscribers: Map<SubscriberId, Subscriber> = Map(),
   last_number: Int = 0,
+}
+  // A subscriber accepts an unbroken run of sightings, which reaches the latest unless it's closed.
+  claim every _, subscriber in @subscribers { is_up_to_date(subscriber, @last_number) }
+
+spec fn is_up_to_date(subscriber: Subscriber, last_number: Int) -> Bool {
+  accepted = subscriber.accepted
+  (every i in 0..accepted.size { accepted[i] == accepted[0] + i })
+    and (subscriber.is_closed or accepted.is_empty() or accepted.last() == last_number)
+}
+
+// Each sighting that a subscriber accepted is held or answered exactly once, and no other is.
+pub proof fn owes_one_answer(broker: Broker, id: SubscriberId, number: Int) {
+  require broker.subscribers.has(id)
+
+  spec owed = broker.subscribers[id]
+  claim held_count(owed.held, number)
+      + answer_count(owed.outbox, number)
+      + answer_count(owed.taken, number)
+    == if owed.accepted.has(number) { 1 } else { 0 }
 }
 
 pub fn new(hold: Duration) -> Broker { Broker { hold, tree: Tree() } }
@@ -88,6 +107,13 @@ pub fn Broker.publish(
   sample: Sample,
   now: MonotonicTime,
 ) -> Int? {
+  // Every subscriber accepts the sighting, unless it's closed.
+  claim if result is some(number) {
+    every _, subscriber in @subscribers {
+      subscriber.is_closed or subscriber.accepted.last() == number
+    }
+  }
+
   @last_number = try @last_number.checked_add(1)
   sighting =
     Frozen.of(Sighting { number: @last_number, label, frame, sample, deadline: now + @hold })
@@ -102,6 +128,10 @@ pub fn Broker.publish(
 
 // Gives up on the sightings whose hold is over.
 pub fn Broker.expire(edit self, now: MonotonicTime) {
+  claim every _, subscriber in @subscribers {
+    every held in subscriber.held { now < held.sighting.deadline }
+  }
+
   for id, edit subscriber in @subscribers {
     subscriber.give_up(held => held.sighting.deadline <= now)
     wake(id, subscriber)

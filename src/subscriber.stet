@@ -25,6 +25,24 @@ pub type Subscriber {
   pub readonly held: List<Held> = [],
   pub readonly outbox: List<Answer> = [],
   pub readonly is_closed: Bool = false,  // It takes no more sightings, and holds none.
+  // The numbers of the sightings that it has accepted, and the answers that were taken for sending.
+  pub readonly accepted: ProofOnly<List<Int>> = proof_only([]),
+  pub readonly taken: ProofOnly<List<Answer>> = proof_only([]),
+}
+  // Each accepted sighting is in just one place, and no other sighting is anywhere.
+  claim every number: Int {
+    @accepted.count_of(number)
+      == held_count(@held, number) + answer_count(@outbox, number) + answer_count(@taken, number)
+  }
+  claim if @is_closed { @held.is_empty() }
+  claim @held.size <= max_held and @held.size + @outbox.size <= max_held + max_unsent
+
+pub spec fn held_count(held: [Held], number: Int) -> Int {
+  held.count(it => it.sighting.number == number)
+}
+
+pub spec fn answer_count(answers: [Answer], number: Int) -> Int {
+  answers.count(it => it.sighting.number == number)
 }
 
 pub fn Subscriber.new(frame: Name) -> Subscriber { Subscriber { frame } }
@@ -32,32 +50,72 @@ pub fn Subscriber.new(frame: Name) -> Subscriber { Subscriber { frame } }
 // Takes a new sighting. A subscriber that's too far behind is closed instead, so that what it does
 // get has no holes.
 pub fn Subscriber.offer(edit self, tree: Tree, sighting: Frozen<Sighting>) {
-  if @outbox.size >= max_unsent { @close() }
-  if not @is_closed { @answer_or_hold(tree, sighting) }
-}
+  claim @is_closed == (old @is_closed or old @outbox.size >= max_unsent)
+  claim @accepted == if @is_closed { old @accepted } else { old @accepted + [sighting.number] }
 
-// Answers the sighting, or holds it if a later sample may still complete its path.
-fn Subscriber.answer_or_hold(edit self, tree: Tree, sighting: Frozen<Sighting>) {
-  outcome = convert.convert(tree, sighting.sample, sighting.frame, @frame)
-  if outcome is :missing(missing) and missing.may_arrive() and @held.size < max_held {
-    @held.push(Held { sighting, missing })
-  } else {
-    @outbox.push(Answer { sighting, outcome })
-  }
+  if @outbox.size >= max_unsent { @close() }
+  if @is_closed { return }
+  answer_or_hold(edit @outbox, edit @held, sighting, sighting.convert(tree, @frame))
+  @accepted = proof_only(@accepted + [sighting.number])
 }
 
 // Tries again to convert each held sighting that `is_affected` picks.
 pub fn Subscriber.retry(edit self, tree: Tree, is_affected: fn(Held) -> Bool) {
+  claim @accepted == old @accepted and @is_closed == old @is_closed
+
   if not @held.any(is_affected) { return }
-  for held in take replace(edit @held, []) {
-    if is_affected(held) { @answer_or_hold(tree, held.sighting) } else { @held.push(held) }
+  waiting = replace(edit @held, [])
+  for i, held in waiting {
+    invariant is_split(@held, @outbox, waiting[..i], old @outbox)
+
+    if is_affected(held) {
+      answer_or_hold(edit @outbox, edit @held, held.sighting, held.sighting.convert(tree, @frame))
+    } else {
+      @held.push(held)
+    }
+  }
+}
+
+// Each sighting of `reviewed` is either held again, or has one answer after those in `earlier`.
+spec fn is_split(held: [Held], outbox: [Answer], reviewed: [Held], earlier: [Answer]) -> Bool {
+  held.size <= reviewed.size
+    and held.size + outbox.size == reviewed.size + earlier.size
+    and every number: Int {
+      held_count(held, number) + answer_count(outbox, number)
+        == held_count(reviewed, number) + answer_count(earlier, number)
+    }
+}
+
+fn Sighting.convert(self, tree: Tree, viewer: Name) -> Outcome {
+  convert.convert(tree, @sample, @frame, viewer)
+}
+
+// Answers the sighting, or holds it if a later sample may still complete its path.
+fn answer_or_hold(
+  edit outbox: List<Answer>,
+  edit held: List<Held>,
+  sighting: Frozen<Sighting>,
+  outcome: Outcome,
+) {
+  if outcome is :missing(missing) and missing.may_arrive() and held.size < max_held {
+    held.push(Held { sighting, missing })
+  } else {
+    outbox.push(Answer { sighting, outcome })
   }
 }
 
 // Answers each held sighting that `is_over` picks with a notice.
 pub fn Subscriber.give_up(edit self, is_over: fn(Held) -> Bool) {
-  @outbox.append(@held.filter(is_over).map(Held.notice))
-  @held.retain(held => not is_over(held))
+  claim every held in @held { not is_over(held) }
+  claim @accepted == old @accepted and @is_closed == old @is_closed
+
+  waiting = replace(edit @held, [])
+  for i, held in waiting {
+    invariant is_split(@held, @outbox, waiting[..i], old @outbox)
+    invariant every kept in @held { not is_over(kept) }
+
+    if is_over(held) { @outbox.push(held.notice()) } else { @held.push(held) }
+  }
 }
 
 pub fn Subscriber.close(edit self) {
@@ -75,5 +133,13 @@ pub fn Subscriber.next_deadline(self) -> MonotonicTime? {
 pub data Batch { answers: List<Answer>, is_last: Bool }
 
 pub fn Subscriber.take_answers(edit self) -> Batch {
+  claim identical(result.answers, old @outbox) and identical(@taken, old @taken + result.answers)
+
+  // By the last batch, each accepted sighting has had its answer.
+  claim if result.is_last {
+    every number: Int { answer_count(@taken, number) == @accepted.count_of(number) }
+  }
+
+  @taken = proof_only(@taken + @outbox)
   Batch { answers: replace(edit @outbox, []), is_last: @is_closed }
 }
