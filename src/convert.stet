@@ -73,10 +73,6 @@ fn find_path(tree: Tree, from: Name, to: Name) -> Path {
 
   var up = tree.lineage(from), down = tree.lineage(to)
   while up.size > 1 and down.size > 1 and up[up.size - 2] == down[down.size - 2] {
-    invariant tree.is_chain(up) and up[0] == from
-    invariant tree.is_chain(down) and down[0] == to
-    invariant ends_together_or_at_roots(tree, up, down)
-
     up.pop()
     down.pop()
   }

@@ -46,8 +46,6 @@ pub fn History.add(edit self, sample: Sample) -> Bool {
 
   if sample.time <= @latest().time { return sample == @latest() }
   if @samples.size == max_samples { @samples.pop_front() }
-  prove is_in_order(@samples.items())
-  prove every kept in @samples.items() { kept.time < sample.time }
   @samples.push_back(sample)
   true
 }

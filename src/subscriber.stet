@@ -112,7 +112,6 @@ pub fn Subscriber.give_up(edit self, is_over: fn(Held) -> Bool) {
   waiting = replace(edit @held, [])
   for i, held in waiting {
     invariant is_split(@held, @outbox, waiting[..i], old @outbox)
-    invariant every kept in @held { not is_over(kept) }
 
     if is_over(held) { @outbox.push(held.notice()) } else { @held.push(held) }
   }

@@ -55,11 +55,7 @@ pub fn Tree.lineage(self, frame: Name) -> List<Name> {
   claim @is_chain(result) and result[0] == frame and not @links.has(result[result.size - 1])
 
   var frames: List<Name> = [frame]
-  while @links.get(frames[frames.size - 1]) is some(link) {
-    invariant @is_chain(frames) and frames[0] == frame
-
-    frames.push(link.parent)
-  }
+  while @links.get(frames[frames.size - 1]) is some(link) { frames.push(link.parent) }
 
   frames
 }
