@@ -3,6 +3,7 @@
 ## Open questions
 - **Who may publish?** The spec names no sign-in, so anyone who can reach the port may publish, subscribe and change links. It belongs on the cell's own network.
 - **How long is "briefly"?** 250 ms, unless `--hold` says otherwise.
+- **Does a sighting wait for a link that doesn't exist yet?** Yes, for the same hold, since that link's first sample may be on its way.
 - **May a link be fixed?** The spec speaks of "the moving links", so others stand still. A fixed link's pose holds from its timestamp until its next one. That is taken as what its device declared, and not as extrapolation.
 - **How far apart may two samples be?** The spec gives no limit, so the broker interpolates across any gap, even one in which a device was offline.
 
@@ -13,3 +14,14 @@
 4. For each sighting that is published while I'm subscribed, I get exactly one answer: the converted sighting, or a notice that names the missing link.
 5. A sighting waits for a late sample, but never longer than the hold.
 6. A subscriber that stops reading holds up nobody else.
+
+## Other rules
+- Only the links between the two frames are needed. One above both of them is never waited for.
+- If several links are missing, a notice names one that's too old ahead of one that's late, and otherwise the first that's met going up from the sighting's frame, and then from the subscriber's.
+- A subscriber holds at most 512 sightings. One more that can't be converted gets its notice at once.
+- A hold is cut short, with its notice, when the subscriber's connection is ending. Closing the sending side ends a connection.
+- A sighting is converted with the links that the broker has at that moment. So send a new `fix` before the sightings that it should apply to.
+- After a sample with a wrong, far-future time, or a clock that was set back, a link refuses samples until it's unlinked.
+- Links stay when their device disconnects. Sighting numbers start again at 1 when the broker restarts.
+- A pose that's sent out never has a negative `qw`.
+- A client is dropped after 60 s without sending its first command, finishing a line, or reading what it's sent. Otherwise it may stay silent.
