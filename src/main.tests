@@ -306,3 +306,22 @@ test "a sighting that there's no room to hold gets its notice at once" {
       == List.filled_by(512, i => "seen {i + 1} part floor 5 0 0 0 0 0 0 1\n").join("")
   })
 }
+
+test "a subscriber that stalls in a line, or never reads again, is dropped after a minute" {
+  with_server(() => {
+    expect send("mumbler", "subscribe arm\nunli") == "ok\n"
+    wait(61s)
+    expect receive("mumbler") == "bye idle\n"
+
+    subscribe("arm")
+    for _ in 0..5 {
+      _ = send("camera", "see part arm 5 0 0 0 0 0 0 1\n".repeat(1000))
+    }
+
+    for i in 1..32 { subscribe("arm{i}") }
+
+    expect send("extra", "subscribe extra\n") == "error too_many_subscribers\n"
+    wait(2m)
+    subscribe("extra")
+  })
+}
