@@ -12,7 +12,15 @@ type Frame = a | b | c | d | e
 type Tick = Int where 0 <= it <= 8
 type Shift = Int where -4 <= it <= 4
 
-data Place { x: Shift, y: Shift, z: Shift, turn: Shift }
+// Each sample has its own hinge, so a link tumbles as a wrist does.
+table Hinge | direction: Point {
+  roll      | [1.0, 0.0, 0.0]
+  pitch     | [0.0, 1.0, 0.0]
+  yaw       | [0.0, 0.0, 1.0]
+  skew      | [2.0 / 7.0, -3.0 / 7.0, 6.0 / 7.0]
+}
+
+data Place { x: Shift, y: Shift, z: Shift, hinge: Hinge, turn: Shift }
 
 type Step =
   | link(child: Frame, parent: Frame, is_fixed: Bool, time: Tick, place: Place)
@@ -36,16 +44,17 @@ type Run {
   now_ms: Int = 0,
 }
 
-// No two angles are half a turn apart, so the shorter way is the one that the model takes.
-fn Place.in_model(self, frame: Frame) -> Placement {
-  Placement { offset: [F64(@x), F64(@y), F64(@z)], axis: Int(frame) % 3, degrees: F64(@turn * 22) }
-}
+// No two places are half a turn apart, where neither way around would be the shorter.
+fn Place.angle(self) -> F64 { F64(@turn * 22).to_radians() }
 
-fn Place.pose(self, frame: Frame) -> Pose {
-  Placement { offset, axis, degrees } = @in_model(frame)
-  var rotation = [0.0, 0.0, 0.0, (degrees / 2.0).to_radians().cos()]
-  rotation[axis] = (degrees / 2.0).to_radians().sin()
-  pose.of(offset, rotation) else panic("not a pose")
+fn Place.offset(self) -> Point { [F64(@x), F64(@y), F64(@z)] }
+
+fn Place.in_model(self) -> Placement { Placement(@offset(), @hinge.direction, @angle()) }
+
+fn Place.pose(self) -> Pose {
+  [x, y, z] = @hinge.direction
+  (sine, cosine) = ((@angle() / 2.0).sin(), (@angle() / 2.0).cos())
+  pose.of(@offset(), [sine * x, sine * y, sine * z, cosine]) else panic("not a pose")
 }
 
 fn Run.now(self) -> MonotonicTime { @start + Duration.from_ms(@now_ms) }
@@ -55,18 +64,17 @@ fn Run.report(edit self, child: Frame, parent: Name, is_fixed: Bool, time: Int, 
     child: child.name,
     parent,
     motion: if is_fixed { :fixed } else { :moving },
-    sample: Sample { time, pose: place.pose(child) },
+    sample: Sample { time, pose: place.pose() },
   })
 
-  report = Report { child: child.name, parent, is_fixed, time, placement: place.in_model(child) }
+  report = Report { child: child.name, parent, is_fixed, time, placement: place.in_model() }
   expect (refusal.map(protocol.refusal_line) else "ok\n") == @cell.report(report)
 }
 
 fn Run.see(edit self, frame: Frame, time: Int, place: Place) {
   @sighting_count += 1
   number = @sighting_count
-  expect @broker.publish("part", frame.name, Sample { time, pose: place.pose(frame) }, @now())
-    == number
+  expect @broker.publish("part", frame.name, Sample { time, pose: place.pose() }, @now()) == number
   for viewer in @viewers.keys() {
     @debts.push(Debt { viewer, number, frame, time, place, deadline_ms: @now_ms + hold_ms })
   }
@@ -116,7 +124,7 @@ fn Run.check_answer(self, debt: Debt, answer: Answer) {
   // Two poses are the same if they put three corners of a triangle in the same places.
   corners: [Point; 3] = [[0.0, 0.0, 0.0], [1.0, 0.0, 0.0], [0.0, 1.0, 0.0]]
   for corner in corners {
-    seen = debt.place.in_model(debt.frame).outward(corner)
+    seen = debt.place.in_model().outward(corner)
     [x, y, z] = @cell.carry(seen, debt.frame.name, debt.viewer.name, debt.time)
     error = converted.transform_point(vec3(corner[0], corner[1], corner[2])) - vec3(x, y, z)
     expect error.length() < 1e-9
@@ -158,4 +166,11 @@ test "the broker agrees with the model in a linked cell" (places: [Place; 8], st
   }
 
   run(setup + steps)
+}
+
+// Random steps seldom give both samples of a link a turn, and then look between them.
+test "a link turns between any two hinges as the model's does" {
+  first = Place { x: 1, y: 2, z: 3, hinge: each(Hinge.all), turn: 4 }
+  second = Place { x: -2, y: 0, z: 1, hinge: each(Hinge.all), turn: each(-4, 1) }
+  run([:link(:b, :a, false, 0, first), :advance(:b, 4, second), :see(:b, 1, first)])
 }

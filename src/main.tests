@@ -65,6 +65,18 @@ test "each subscriber gets a sighting in its own frame, or a notice" {
   })
 }
 
+test "a wrist turns the shortest way between samples about different axes" {
+  with_server(() => {
+    subscribe("floor")
+    expect send("robot", "move w floor 0 0 0 0 0.707106781 0 0 0.707106781\n") == "ok\n"
+    expect send("robot", "move w floor 100 0 0 0 0 0 0.707106781 0.707106781\n") == "ok\n"
+    _ = see("camera", "w 50", 1)
+    (position, rotation) =
+      ("0.666666667 0.666666667 0.333333333", "0.40824829 0 0.40824829 0.816496581")
+    expect receive("floor") == "seen 1 part w 50 {position} {rotation}\n"
+  })
+}
+
 test "a fixed link isn't waited for, and a new calibration leaves the past alone" {
   with_server(() => {
     subscribe("floor")

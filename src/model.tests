@@ -1,9 +1,13 @@
-// A slow, plain version of the rules, which calls nothing of the broker's. Each link is a hinge
-// about one axis, so it needs no quaternions: it interpolates an angle, and turns points by it.
+// A slow, plain version of the rules, which calls nothing of the broker's. It needs no quaternions,
+// since it keeps a rotation as the three directions that the axes are turned to.
+
+import arrays
 
 pub type Point = [F64; 3]
 
-pub data Placement { offset: Point, axis: Int, degrees: F64 }
+pub data Placement { offset: Point, axes: [Point; 3] }
+
+const unturned: [Point; 3] = [[1.0, 0.0, 0.0], [0.0, 1.0, 0.0], [0.0, 0.0, 1.0]]
 
 pub data Report { child: Text, parent: Text, is_fixed: Bool, time: Int, placement: Placement }
 
@@ -13,25 +17,53 @@ pub data Cell { reports: List<Report> = [] }
 // A link on a path, and whether it's crossed from the child to the parent.
 data Hop { child: Text, parent: Text, is_upward: Bool }
 
-fn turned(point: Point, axis: Int, degrees: F64) -> Point {
-  (u, v) = ((axis + 1) % 3, (axis + 2) % 3)
-  angle = degrees.to_radians()
-  var moved = point
-  moved[u] = point[u] * angle.cos() - point[v] * angle.sin()
-  moved[v] = point[u] * angle.sin() + point[v] * angle.cos()
-  moved
-}
-
 fn plus(a: Point, scale: F64, b: Point) -> Point {
   [a[0] + scale * b[0], a[1] + scale * b[1], a[2] + scale * b[2]]
 }
 
+fn scaled(point: Point, scale: F64) -> Point { plus([0.0; 3], scale, point) }
+
+fn dot(a: Point, b: Point) -> F64 { a[0] * b[0] + a[1] * b[1] + a[2] * b[2] }
+
+fn cross(a: Point, b: Point) -> Point {
+  [a[1] * b[2] - a[2] * b[1], a[2] * b[0] - a[0] * b[2], a[0] * b[1] - a[1] * b[0]]
+}
+
+// Rodrigues' formula. The hinge has a length of 1.
+fn turned(axes: [Point; 3], hinge: Point, angle: F64) -> [Point; 3] {
+  arrays.map(axes, axis => {
+    around = plus(scaled(axis, angle.cos()), angle.sin(), cross(hinge, axis))
+    plus(around, dot(hinge, axis) * (1.0 - angle.cos()), hinge)
+  })
+}
+
+pub fn Placement.new(offset: Point, hinge: Point, angle: F64) -> Placement {
+  Placement { offset, axes: turned(unturned, hinge, angle) }
+}
+
 pub fn Placement.outward(self, point: Point) -> Point {
-  plus(turned(point, @axis, @degrees), 1.0, @offset)
+  var moved = @offset
+  for i, axis in @axes { moved = plus(moved, point[i], axis) }
+
+  moved
 }
 
 fn Placement.inward(self, point: Point) -> Point {
-  turned(plus(point, -1.0, @offset), @axis, -@degrees)
+  arrays.map(@axes, axis => dot(axis, plus(point, -1.0, @offset)))
+}
+
+// Finds the one hinge that turns these axes onto the goal's, and turns them part of the way.
+fn Placement.toward(self, goal: Placement, share: F64) -> Placement {
+  var spin = [0.0; 3], cosine = -0.5
+  for i, axis in @axes {
+    spin = plus(spin, 0.5, cross(axis, goal.axes[i]))
+    cosine += 0.5 * dot(axis, goal.axes[i])
+  }
+
+  offset = plus(@offset, share, plus(goal.offset, -1.0, @offset))
+  sine = dot(spin, spin).sqrt()
+  if sine == 0.0 { return Placement { offset, axes: @axes } }
+  Placement { offset, axes: turned(@axes, scaled(spin, 1.0 / sine), share * sine.atan2(cosine)) }
 }
 
 // Searches along links in both directions.
@@ -81,12 +113,7 @@ fn Cell.placement(self, child: Str, time: Int) -> Placement? {
   if before.is_fixed or before.time == time { return before.placement }
   after = try @reports.first_where(it => it.child == child and it.time > time)
   share = F64(time - before.time) / F64(after.time - before.time)
-  (a, b) = (before.placement, after.placement)
-  Placement {
-    offset: plus(a.offset, share, plus(b.offset, -1.0, a.offset)),
-    axis: a.axis,
-    degrees: a.degrees + share * (b.degrees - a.degrees),
-  }
+  before.placement.toward(after.placement, share)
 }
 
 // Returns each way that a notice could truthfully end. There's none if the path is complete.
