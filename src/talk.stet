@@ -21,6 +21,17 @@ unique type Subscription { id: SubscriberId } cleanup Hub.unsubscribe(id)
 data TooSlow {}
 
 pub fn handle_connection(edit connection: listener.Connection) {
+  // Unless the connection broke, a subscriber is closed, which answers all that it held.
+  claim not Hub.subscribe returned some(_)
+    or Hub.close called
+    or run_commands failed listener.EndReason(:aborted)
+
+  // Those last answers are then taken, and passed on for sending.
+  claim after Hub.close(id) returned _ { Hub.take_answers(id) called and send_answers called }
+  claim before send_answers(_, answers) {
+    last Hub.take_answers returned batch and identical(answers, batch.answers)
+  }
+
   var subscription: Subscription? = none
   run_commands(edit connection, edit subscription) catch e {
     // However the session ends, a subscriber is first sent all that it's owed.
@@ -39,6 +50,8 @@ pub fn handle_connection(edit connection: listener.Connection) {
 }
 
 fn run_commands(edit connection: listener.Connection, edit subscription: Subscription?) {
+  claim if Hub.subscribe returned some(_) { subscription is not none }
+
   loop {
     command = protocol.parse_command(next_line(edit connection, subscription?.id))
     connection.send(run_command(command, edit subscription))

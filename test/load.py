@@ -1,5 +1,5 @@
 #!/usr/bin/env python3
-"""Runs the built broker on real sockets: a working cell, a burst, and every limit at once."""
+"""Runs the built broker on real sockets: a working cell, a burst, a half-close and every limit."""
 import math
 import os
 import socket
@@ -100,6 +100,31 @@ def burst():
         assert answers == [answer(i + 1) for i in range(len(answers))]
 
 
+def half_close():
+    """A subscriber that closes its sending side is answered first. Scenes can't close one side."""
+    with broker("a half-close", hold="10m"):
+        camera = Client()
+        for number, unfinished_line in enumerate([b"", b"unli"], 1):
+            arm = Client("arm")
+            camera.tell([f"see part floor 5 0 0 0 {UNTURNED}"])
+            arm.socket.sendall(unfinished_line)
+            arm.socket.shutdown(socket.SHUT_WR)
+            assert list(arm.lines) == [f"missing {number} part floor 5 unlinked floor arm\n"]
+
+        # Here the end of the input arrives along with the commands, as it does from a pipe.
+        piped = Client()
+        sightings = "".join(f"see part {frame} 5 0 0 0 {UNTURNED}\n" for frame in ["floor", "arm"])
+        piped.socket.sendall(f"subscribe arm\n{sightings}".encode())
+        piped.socket.shutdown(socket.SHUT_WR)
+        assert piped.lines.read().splitlines() == [
+            "ok",
+            "ok 3",
+            "ok 4",
+            f"seen 4 part arm 5 0 0 0 {UNTURNED}",
+            "missing 3 part floor 5 unlinked floor arm",
+        ]
+
+
 def every_limit():
     """One sample releases the most sightings, for the most subscribers, along the longest path."""
     frames = [str(i).rjust(64, "f") for i in range(257)]
@@ -126,4 +151,5 @@ def every_limit():
 
 working_cell()
 burst()
+half_close()
 every_limit()
