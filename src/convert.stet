@@ -42,7 +42,9 @@ spec fn is_covered(tree: Tree, chain: [Name], time: Time) -> Bool {
   }
 }
 
-// A notice names two different roots that the path ends at, or a link on it that has that gap.
+// A notice names two different roots that the path ends at, or a link on it that has that gap. One
+// that's too old comes ahead of one that's late, and then the sighting's side ahead of the
+// viewer's.
 spec fn is_missing_from(tree: Tree, path: Path, time: Time, missing: Missing) -> Bool {
   match missing {
     :unlinked(from_root, to_root) => path.from.last() == from_root
@@ -50,17 +52,30 @@ spec fn is_missing_from(tree: Tree, path: Path, time: Time, missing: Missing) ->
       and from_root != to_root
       and not tree.links.has(from_root)
       and not tree.links.has(to_root)
-    :no_sample(_, _, _) =>
-      is_gap_in(tree, path.from, time, missing) or is_gap_in(tree, path.to, time, missing)
+    :no_sample(child, parent, gap) => path.from.last() == path.to.last()
+      and tree.links.get(child)?.parent == parent
+      and (gap is :too_old
+        or (is_free_of(tree, path.from, time, :too_old)
+          and is_free_of(tree, path.to, time, :too_old)))
+      and (is_first_with(tree, path.from, time, gap, child)
+        or (is_free_of(tree, path.from, time, gap)
+          and is_first_with(tree, path.to, time, gap, child)))
   }
 }
 
-spec fn is_gap_in(tree: Tree, chain: [Name], time: Time, missing: Missing) -> Bool {
-  missing is :no_sample(child, parent, gap)
-    and tree.links.get(child) is some(link)
-    and link.parent == parent
-    and link.history.gap_at(time) == gap
-    and any i in 0..chain.size - 1 { chain[i] == child }
+spec fn has_gap(tree: Tree, child: Name, time: Time, gap: Gap) -> Bool {
+  tree.links.has(child) and tree.links[child].history.gap_at(time) == gap
+}
+
+spec fn is_free_of(tree: Tree, chain: [Name], time: Time, gap: Gap) -> Bool {
+  every i in 0..chain.size - 1 { not has_gap(tree, chain[i], time, gap) }
+}
+
+// Going up the chain, the child's link is the first that has the gap.
+spec fn is_first_with(tree: Tree, chain: [Name], time: Time, gap: Gap, child: Name) -> Bool {
+  has_gap(tree, child, time, gap) and any at in 0..chain.size - 1 {
+    chain[at] == child and every i in 0..at { not has_gap(tree, chain[i], time, gap) }
+  }
 }
 
 // Links above the nearest shared frame carry both ends alike, so they're left out. A sighting then
@@ -106,9 +121,12 @@ fn missing_link(tree: Tree, path: Path, time: Time) -> Missing? {
 
 fn first_with_gap(tree: Tree, chain: [Name], time: Time, gap: Gap) -> Missing? {
   proved require tree.is_chain(chain)
-  claim if result is some(missing) { is_gap_in(tree, chain, time, missing) }
-  claim if result is none {
-    every i in 0..chain.size - 1 { tree.links[chain[i]].history.gap_at(time) != gap }
+  claim (result is none) == is_free_of(tree, chain, time, gap)
+  claim if result is some(missing) {
+    missing is :no_sample(child, parent, named_gap)
+      and named_gap == gap
+      and tree.links.get(child)?.parent == parent
+      and is_first_with(tree, chain, time, gap, child)
   }
 
   for i in 0..chain.size - 1 {

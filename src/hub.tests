@@ -105,19 +105,19 @@ fn Run.step(edit self, step: Step) {
   }
 }
 
-fn Run.notices(self, debt: Debt) -> List<Text> {
-  @cell.notices(debt.frame.name, debt.viewer.name, debt.time)
+fn Run.notice(self, debt: Debt) -> Text? {
+  @cell.notice(debt.frame.name, debt.viewer.name, debt.time)
 }
 
 fn Run.is_due(self, debt: Debt) -> Bool {
-  notices = @notices(debt)
-  notices.is_empty() or notices.any(it => it.starts_with("too_old")) or debt.deadline_ms <= @now_ms
+  notice = @notice(debt) else return true
+  notice.starts_with("too_old") or debt.deadline_ms <= @now_ms
 }
 
 fn Run.check_answer(self, debt: Debt, answer: Answer) {
   :converted(converted) = answer.outcome else {
     heading = "missing {debt.number} part {debt.frame.name} {debt.time}"
-    expect @notices(debt).map(it => "{heading} {it}\n").has(protocol.answer_line(answer))
+    expect @notice(debt).map(it => "{heading} {it}\n") == protocol.answer_line(answer)
     return
   }
 

@@ -116,13 +116,16 @@ fn Cell.placement(self, child: Str, time: Int) -> Placement? {
   before.placement.toward(after.placement, share)
 }
 
-// Returns each way that a notice could truthfully end. There's none if the path is complete.
-pub fn Cell.notices(self, from: Str, to: Str, time: Int) -> List<Text> {
-  hops = @path(from, to) else return ["unlinked {@root(from)} {@root(to)}"]
-  hops.filter(hop => @placement(hop.child, time) is none).map(hop => {
+// Returns how the notice should end, or none if the path is complete.
+pub fn Cell.notice(self, from: Str, to: Str, time: Int) -> Text? {
+  hops = @path(from, to) else return "unlinked {@root(from)} {@root(to)}"
+  climbs = hops.filter(hop => hop.is_upward) + hops.filter(hop => not hop.is_upward).reversed()
+  gaps = climbs.filter(hop => @placement(hop.child, time) is none).map(hop => {
     has_earlier = @reports.any(it => it.child == hop.child and it.time < time)
     "{if has_earlier { "late" } else { "too_old" }} {hop.child} {hop.parent}"
   })
+
+  gaps.first_where(it => it.starts_with("too_old")) else gaps.first()
 }
 
 pub fn Cell.carry(self, point: Point, from: Str, to: Str, time: Int) -> Point {
