@@ -5,7 +5,7 @@
 must not panic
 
 import tasks
-import ./history { Sample }
+import ./history { Sample, Time }
 import ./subscriber { Batch, Held, Sighting, Subscriber, answer_count, held_count }
 import ./tree { Name, Refusal, Tree, Update }
 
@@ -67,16 +67,25 @@ fn wake(id: SubscriberId, subscriber: Subscriber) {
   if not subscriber.outbox.is_empty() { wake_key(id).wake_all() }
 }
 
-// Adds a link's sample, and releases the sightings that were waiting for it.
+// Adds a link's sample, and releases the sightings that were waiting for it, or that are now too
+// old for that link.
 pub fn Broker.add_sample(edit self, update: Update) -> Refusal? {
-  is_new_link = not @tree.links.has(update.child)
+  old_start = @tree.oldest_time(update.child)
   if @tree.add_sample(update) is some(refusal) { return refusal }
+  start = @tree.oldest_time(update.child)
   for id, edit subscriber in @subscribers {
-    subscriber.retry(@tree, held => is_new_link or was_waiting_for(held, update))
+    subscriber.retry(@tree, held => is_affected(held, update, old_start, start))
     wake(id, subscriber)
   }
 
   none
+}
+
+// The link's samples began at `old_start` before the update, and begin at `start` after it.
+fn is_affected(held: Held, update: Update, old_start: Time?, start: Time?) -> Bool {
+  (some(from), some(to)) = (old_start, start) else return true  // A new link may join two trees.
+  time = held.sighting.sample.time
+  from <= time < to or was_waiting_for(held, update)
 }
 
 fn was_waiting_for(held: Held, update: Update) -> Bool {

@@ -1,5 +1,6 @@
 // Takes random steps in a Broker and in model.tests, and compares every reply and every answer.
 import vectors { vec3 }
+import ./helpers
 import ./model { Cell, Placement, Point, Report }
 import ./pose { Pose }
 import ./protocol
@@ -173,4 +174,34 @@ test "a link turns between any two hinges as the model's does" {
   first = Place { x: 1, y: 2, z: 3, hinge: each(Hinge.all), turn: 4 }
   second = Place { x: -2, y: 0, z: 1, hinge: each(Hinge.all), turn: each(-4, 1) }
   run([:link(:b, :a, false, 0, first), :advance(:b, 4, second), :see(:b, 1, first)])
+}
+
+fn Broker.move(edit self, child: Name, time: Int) {
+  update = Update { child, parent: "floor", motion: :moving, sample: helpers.sample(time) }
+  expect @add_sample(update) is none
+}
+
+fn Broker.take_lines(edit self, id: SubscriberId) -> Text {
+  @take_answers(id).answers.map(protocol.answer_line).join("")
+}
+
+// The model keeps every sample, so it never meets this.
+test "a held sighting gets its notice as soon as a link on its path forgets its time" {
+  var broker = new(1s)
+  id = broker.subscribe("arm") else panic("no room")
+  broker.move("arm", 0)
+  for time in 0..4096 {
+    broker.move("belt", time)
+    broker.move("door", time)
+  }
+
+  expect broker.publish("part", "belt", helpers.sample(1), Clock.monotonic()) == 1
+  broker.move("door", 4096)
+  broker.move("door", 4097)
+  broker.move("belt", 4096)
+  expect broker.take_lines(id) == ""
+
+  broker.move("belt", 4097)
+  expect broker.take_lines(id) == "missing 1 part belt 1 too_old belt floor\n"
+  expect broker.next_deadline() is none
 }

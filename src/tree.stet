@@ -1,7 +1,7 @@
 // The cell's coordinate frames, and the links that join them into trees.
 part proofs/loops
 
-import ./history { History, Motion, Sample }
+import ./history { History, Motion, Sample, Time }
 
 const max_name_size = 64
 const max_links = 256
@@ -58,6 +58,11 @@ pub fn Tree.lineage(self, frame: Name) -> List<Name> {
   while @links.get(frames[frames.size - 1]) is some(link) { frames.push(link.parent) }
 
   frames
+}
+
+// Returns none if the child has no link.
+pub fn Tree.oldest_time(self, child: Name) -> Time? {
+  (try @links.get(child)).history.oldest().time
 }
 
 // Adds a sample to the link from the child to the parent. The first one makes the link.
