@@ -26,6 +26,8 @@ spec fn is_in_order(samples: [Sample]) -> Bool {
 pub type Gap = late | too_old
 
 pub fn History.new(motion: Motion, first: Sample) -> History {
+  claim result.motion == motion and identical(result.samples.items(), [first])
+
   History { motion, samples: Deque.of([first]) }
 }
 
@@ -43,11 +45,26 @@ pub fn History.add(edit self, sample: Sample) -> Bool {
   }
 
   claim if sample.time > old @latest().time { result and identical(@latest(), sample) }
+  claim is_extended(old self, sample, self)
+  claim result == (old self).accepts(sample)
 
   if sample.time <= @latest().time { return sample == @latest() }
   if @samples.size == max_samples { @samples.pop_front() }
   @samples.push_back(sample)
   true
+}
+
+pub spec fn History.accepts(self, sample: Sample) -> Bool {
+  sample.time > @latest().time or sample == @latest()
+}
+
+// A later sample goes at the end, and pushes out the oldest only if there's no room. Any other
+// changes nothing.
+pub spec fn is_extended(before: History, sample: Sample, after: History) -> Bool {
+  if sample.time <= before.latest().time { return identical(after, before) }
+  dropped = if before.samples.size == max_samples { 1 } else { 0 }
+  after.motion == before.motion
+    and identical(after.samples.items(), before.samples.items()[dropped..] + [sample])
 }
 
 // Returns none if the samples cover the time.

@@ -7,7 +7,7 @@ must not panic
 import tasks
 import ./history { Sample, Time }
 import ./subscriber { Batch, Held, Sighting, Subscriber, answer_count, held_count }
-import ./tree { Name, Refusal, Tree, Update }
+import ./tree { Name, Refusal, Tree, Update, differs_only_at, has_taken }
 
 // One sample may release every held sighting while all clients wait. That work is this limit times
 // the limits on held sightings and on links, so run test/load.py before raising any of them.
@@ -70,6 +70,8 @@ fn wake(id: SubscriberId, subscriber: Subscriber) {
 // Adds a link's sample, and releases the sightings that were waiting for it, or that are now too
 // old for that link.
 pub fn Broker.add_sample(edit self, update: Update) -> Refusal? {
+  claim if result is none { has_taken(old @tree, update, @tree) } else { identical(self, old self) }
+
   old_start = @tree.oldest_time(update.child)
   if @tree.add_sample(update) is some(refusal) { return refusal }
   start = @tree.oldest_time(update.child)
@@ -96,6 +98,9 @@ fn was_waiting_for(held: Held, update: Update) -> Bool {
 
 // Returns false if the frame has no link.
 pub fn Broker.unlink(edit self, child: Name) -> Bool {
+  claim result == (old @tree).links.has(child) and not @tree.links.has(child)
+  claim differs_only_at(old @tree, @tree, child)
+
   if not @tree.unlink(child) { return false }
 
   // Held sightings may now be missing another link than they were, and their notices must say so.

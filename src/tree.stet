@@ -1,7 +1,7 @@
 // The cell's coordinate frames, and the links that join them into trees.
 part proofs/loops
 
-import ./history { History, Motion, Sample, Time }
+import ./history { History, Motion, Sample, Time, is_extended }
 
 const max_name_size = 64
 const max_links = 256
@@ -53,9 +53,14 @@ pub proof fn has_no_loop(tree: Tree, frames: [Name]) {
 // Returns the frame, its parent, and so on up to the root.
 pub fn Tree.lineage(self, frame: Name) -> List<Name> {
   claim @is_chain(result) and result[0] == frame and not @links.has(result[result.size - 1])
+  claim terminates
 
   var frames: List<Name> = [frame]
-  while @links.get(frames[frames.size - 1]) is some(link) { frames.push(link.parent) }
+  while @links.get(frames[frames.size - 1]) is some(link) {
+    decreases @heights.ceiling() - @heights.of(frames[frames.size - 1])
+
+    frames.push(link.parent)
+  }
 
   frames
 }
@@ -81,6 +86,16 @@ pub fn Tree.add_sample(edit self, update: Update) -> Refusal? {
   claim if result is none { @links.get(update.child)?.parent == update.parent }
   claim if result is not none { identical(self, old self) }
 
+  // A link that exists takes any sample that fits it. The sample goes to that link, and no other.
+  claim if (old @links).get(update.child) is some(link) {
+    (result is none)
+      == (link.parent == update.parent
+        and link.history.motion == update.motion
+        and link.history.accepts(update.sample))
+  }
+
+  claim if result is none { has_taken(old self, update, self) }
+
   Update { child, parent, motion, sample } = update
   if edit @links.get(child) is some(link) {
     if link.parent != parent { return :has_parent(link.parent) }
@@ -98,6 +113,29 @@ pub fn Tree.add_sample(edit self, update: Update) -> Refusal? {
   none
 }
 
+pub spec fn has_taken(before: Tree, update: Update, after: Tree) -> Bool {
+  link = after.links.get(update.child) else return false
+  differs_only_at(before, after, update.child)
+    and link.parent == update.parent
+    and link.history.motion == update.motion
+    and if before.links.get(update.child) is some(earlier) {
+      earlier.parent == link.parent and is_extended(earlier.history, update.sample, link.history)
+    } else {
+      identical(link.history.samples.items(), [update.sample])
+    }
+}
+
+pub spec fn differs_only_at(before: Tree, after: Tree, child: Name) -> Bool {
+  every other: Name {
+    other == child or identical(after.links.get(other), before.links.get(other))
+  }
+}
+
 // Forgets the child's link and its samples, which makes the child a root. Returns false if it was
 // one already.
-pub fn Tree.unlink(edit self, child: Name) -> Bool { @links.swap_remove(child) is not none }
+pub fn Tree.unlink(edit self, child: Name) -> Bool {
+  claim result == (old @links).has(child) and not @links.has(child)
+  claim differs_only_at(old self, self, child)
+
+  @links.swap_remove(child) is not none
+}

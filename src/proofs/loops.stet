@@ -5,8 +5,10 @@ spec data Lift { frames: List<Name>, amount: Int } where amount >= 0
 
 spec data Heights { lifts: List<Lift> = [] }
 
+spec fn Heights.ceiling(self) -> Int { @lifts.sum(lift => lift.amount) }
+
 spec fn Heights.of(self, frame: Name) -> Int {
-  claim result >= 0
+  claim 0 <= result <= @ceiling()
 
   @lifts.sum(lift => if lift.frames.has(frame) { lift.amount } else { 0 })
 }
