@@ -22,12 +22,29 @@ pub fn convert(tree: Tree, seen: Sample, from: Name, to: Name) -> Outcome {
   // A pose is converted just when the path is whole, and each link's samples cover its time.
   claim (result is :converted(_)) == is_complete(tree, needed, seen.time)
   claim if result is :missing(missing) { is_missing_from(tree, needed, seen.time, missing) }
+  claim if result is :converted(pose) { identical(pose, carried(tree, needed, seen)) }
 
   path = find_path(tree, from, to)
   if missing_link(tree, path, seen.time) is some(missing) { return :missing(missing) }
   source = pose_in_top(tree, path.from, seen.time)
   viewer = pose_in_top(tree, path.to, seen.time)
   :converted(viewer.inverse().times(source.times(seen.pose)))
+}
+
+// The sighting goes up its own chain and down the viewer's, as each link stood at its time.
+spec fn carried(tree: Tree, path: Path, seen: Sample) -> Pose {
+  require is_complete(tree, path, seen.time)
+
+  in_top = stacked(tree, path.from, path.from.size - 1, seen.time).times(seen.pose)
+  stacked(tree, path.to, path.to.size - 1, seen.time).inverse().times(in_top)
+}
+
+// The pose of the chain's first frame, in the frame that's `count` links above it.
+spec fn stacked(tree: Tree, chain: [Name], count: Int, time: Time) -> Pose {
+  require count < chain.size, is_covered(tree, chain, time)
+
+  if count <= 0 { return Pose.identity() }
+  tree.links[chain[count - 1]].history.pose_at(time).times(stacked(tree, chain, count - 1, time))
 }
 
 spec fn is_complete(tree: Tree, path: Path, time: Time) -> Bool {
@@ -140,10 +157,13 @@ fn first_with_gap(tree: Tree, chain: [Name], time: Time, gap: Gap) -> Missing? {
 
 // Returns the pose of the chain's first frame in the coordinates of its last.
 fn pose_in_top(tree: Tree, chain: [Name], time: Time) -> Pose {
-  proved require is_covered(tree, chain, time)
+  proved require chain.size > 0 and is_covered(tree, chain, time)
+  claim identical(result, stacked(tree, chain, chain.size - 1, time))
 
   var total = Pose.identity()
   for i in 0..chain.size - 1 {
+    invariant identical(total, stacked(tree, chain, i, time))
+
     total = tree.links[chain[i]].history.pose_at(time).times(total)
   }
 

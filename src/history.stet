@@ -81,6 +81,29 @@ pub fn History.gap_at(self, time: Time) -> Gap? {
 pub fn History.pose_at(self, time: Time) -> Pose {
   proved require @gap_at(time) is none
 
+  // It's a sample's own pose, unless a moving link is between two neighboring samples.
+  claim every from in @samples.items() {
+    if from.time == time { identical(result, from.pose) }
+  }
+
+  claim every i, from in @samples.items() {
+    if @motion is :fixed
+        and from.time < time
+        and (i + 1 == @samples.size or time < @samples[i + 1].time) {
+      identical(result, from.pose)
+    }
+  }
+
+  claim every i in 1..@samples.size {
+    (from, to) = (@samples[i - 1], @samples[i])
+    if @motion is :moving and from.time < time < to.time {
+      identical(
+        result,
+        pose.between(from.pose, to.pose, F64(time - from.time) / F64(to.time - from.time)),
+      )
+    }
+  }
+
   index = @last_index_by(time)
   before = @samples[index]
   if @motion is :fixed or before.time == time { return before.pose }
