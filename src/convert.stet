@@ -1,7 +1,9 @@
 // Converts a pose from one frame's coordinates into another's, or says which link is missing.
+part proofs/outcomes
+
 import ./history { Gap, Sample, Time }
 import ./pose { Pose }
-import ./tree { Name, Tree }
+import ./tree { Name, Tree, never_descends }
 
 pub type Missing =
   | no_sample(child: Name, parent: Name, gap: Gap)
@@ -17,18 +19,45 @@ pub type Outcome = converted(Pose) | missing(Missing)
 data Path { from: List<Name>, to: List<Name> }
 
 pub fn convert(tree: Tree, seen: Sample, from: Name, to: Name) -> Outcome {
-  spec needed = find_path(tree, from, to)
-
-  // A pose is converted just when the path is whole, and each link's samples cover its time.
-  claim (result is :converted(_)) == is_complete(tree, needed, seen.time)
-  claim if result is :missing(missing) { is_missing_from(tree, needed, seen.time, missing) }
-  claim if result is :converted(pose) { identical(pose, carried(tree, needed, seen)) }
+  claim is_outcome(tree, seen, from, to, result)
 
   path = find_path(tree, from, to)
   if missing_link(tree, path, seen.time) is some(missing) { return :missing(missing) }
   source = pose_in_top(tree, path.from, seen.time)
   viewer = pose_in_top(tree, path.to, seen.time)
   :converted(viewer.inverse().times(source.times(seen.pose)))
+}
+
+// A pose is converted if the path is whole and each link's samples cover its time. Otherwise the
+// outcome says what's missing.
+pub spec fn is_outcome(tree: Tree, seen: Sample, from: Name, to: Name, outcome: Outcome) -> Bool {
+  any path: Path {
+    is_path(tree, path, from, to) and is_outcome_along(tree, path, seen, outcome)
+  }
+}
+
+// Only one outcome fits that description.
+pub proof fn has_one_outcome(
+  tree: Tree,
+  seen: Sample,
+  from: Name,
+  to: Name,
+  a: Outcome,
+  b: Outcome,
+) {
+  require is_outcome(tree, seen, from, to, a), is_outcome(tree, seen, from, to, b)
+  claim identical(a, b)
+
+  paths_agree(tree, from, to)
+}
+
+spec fn is_outcome_along(tree: Tree, path: Path, seen: Sample, outcome: Outcome) -> Bool {
+  match outcome {
+    :converted(pose) =>
+      is_complete(tree, path, seen.time) and identical(pose, carried(tree, path, seen))
+    :missing(missing) =>
+      not is_complete(tree, path, seen.time) and is_missing_from(tree, path, seen.time, missing)
+  }
 }
 
 // The sighting goes up its own chain and down the viewer's, as each link stood at its time.
@@ -98,10 +127,7 @@ spec fn is_first_with(tree: Tree, chain: [Name], time: Time, gap: Gap, child: Na
 // Links above the nearest shared frame carry both ends alike, so they're left out. A sighting then
 // doesn't wait for them.
 fn find_path(tree: Tree, from: Name, to: Name) -> Path {
-  claim tree.is_chain(result.from) and result.from[0] == from
-  claim tree.is_chain(result.to) and result.to[0] == to
-  claim ends_together_or_at_roots(tree, result.from, result.to)
-  claim not shares_last_link(result.from, result.to)
+  claim is_path(tree, result, from, to)
 
   var up = tree.lineage(from), down = tree.lineage(to)
   while up.size > 1 and down.size > 1 and up[up.size - 2] == down[down.size - 2] {
@@ -110,6 +136,15 @@ fn find_path(tree: Tree, from: Name, to: Name) -> Path {
   }
 
   Path { from: up, to: down }
+}
+
+spec fn is_path(tree: Tree, path: Path, from: Name, to: Name) -> Bool {
+  tree.is_chain(path.from)
+    and path.from[0] == from
+    and tree.is_chain(path.to)
+    and path.to[0] == to
+    and ends_together_or_at_roots(tree, path.from, path.to)
+    and not shares_last_link(path.from, path.to)
 }
 
 spec fn ends_together_or_at_roots(tree: Tree, up: [Name], down: [Name]) -> Bool {

@@ -28,3 +28,13 @@ proof fn chain_rises(tree: Tree, frames: [Name], index: Int) {
 
   if index > 1 { chain_rises(tree, frames, index - 1) }
 }
+
+// Climbing one chain never leads to a frame that's at or below the start on another.
+pub proof fn never_descends(tree: Tree, a: [Name], i: Int, j: Int, b: [Name], m: Int, n: Int) {
+  require tree.is_chain(a), 0 <= i < j < a.size
+  require tree.is_chain(b), 0 <= m <= n < b.size, a[i] == b[n]
+  claim a[j] != b[m]
+
+  chain_rises(tree, a[i..], j - i)
+  if m < n { chain_rises(tree, b[m..], n - m) }
+}

@@ -1,0 +1,65 @@
+// Why a conversion has only one outcome.
+part of convert
+
+proof fn paths_agree(tree: Tree, from: Name, to: Name) {
+  claim every one: Path {
+    every other: Path {
+      if is_path(tree, one, from, to) and is_path(tree, other, from, to) { identical(one, other) }
+    }
+  } by {
+    has_one_path(tree, from, to, one, other)
+  }
+}
+
+proof fn has_one_path(tree: Tree, from: Name, to: Name, one: Path, other: Path) {
+  require is_path(tree, one, from, to), is_path(tree, other, from, to)
+  claim identical(one, other)
+
+  ends_where_they_meet(tree, from, to, one, other)
+  ends_where_they_meet(tree, from, to, other, one)
+  ends_where_they_meet(tree, to, from, flipped(one), flipped(other))
+  ends_where_they_meet(tree, to, from, flipped(other), flipped(one))
+  climb_alike(tree, one.from, other.from, 0, 0, one.from.size - 1)
+  climb_alike(tree, one.to, other.to, 0, 0, one.to.size - 1)
+}
+
+spec fn flipped(path: Path) -> Path { Path { from: path.to, to: path.from } }
+
+proof fn ends_where_they_meet(tree: Tree, from: Name, to: Name, one: Path, other: Path) {
+  require is_path(tree, one, from, to), is_path(tree, other, from, to)
+  claim other.from.size <= one.from.size
+
+  (i, j) = (one.from.size - 1, one.to.size - 1)
+  (m, n) = (other.from.size - 1, other.to.size - 1)
+  if m <= i { return }
+  climb_alike(tree, one.from, other.from, 0, 0, i)
+  climb_alike(tree, one.to, other.to, 0, 0, min(j, n))
+  prove other.from[i] == one.to[j]
+  if n <= j {
+    // The other path would climb from the shared frame back to one at or below it.
+    never_descends(tree, other.from, i, m, one.to, n, j)
+  } else {
+    // Above the shared frame, the other path's chains would be the same.
+    steps = min(m - i, n - j)
+    climb_alike(tree, other.from, other.to, i, j, steps)
+    prove other.from[i + steps] == other.to[j + steps]
+    prove other.from[i + steps - 1] == other.to[j + steps - 1]
+    if i + steps < m {
+      never_descends(tree, other.from, i + steps, m, other.to, n, n)
+    }
+
+    if j + steps < n {
+      never_descends(tree, other.to, j + steps, n, other.from, m, m)
+    }
+  }
+}
+
+// Two chains that share a frame share those above it.
+proof fn climb_alike(tree: Tree, a: [Name], b: [Name], i: Int, j: Int, steps: Int) {
+  require tree.is_chain(a), tree.is_chain(b), 0 <= steps
+  require 0 <= i < a.size - steps, 0 <= j < b.size - steps, a[i] == b[j]
+  claim every k in i..=i + steps { a[k] == b[k - i + j] }
+  claim a[i + steps] == b[j + steps]
+
+  if steps > 0 { climb_alike(tree, a, b, i, j, steps - 1) }
+}
