@@ -3,7 +3,7 @@ part proofs/outcomes
 
 import ./history { Gap, Sample, Time }
 import ./pose { Pose }
-import ./tree { Name, Tree, never_descends }
+import ./tree { Name, Tree, Update, has_taken, never_descends }
 
 pub type Missing =
   | no_sample(child: Name, parent: Name, gap: Gap)
@@ -31,6 +31,8 @@ pub fn convert(tree: Tree, seen: Sample, from: Name, to: Name) -> Outcome {
 // A pose is converted if the path is whole and each link's samples cover its time. Otherwise the
 // outcome says what's missing.
 pub spec fn is_outcome(tree: Tree, seen: Sample, from: Name, to: Name, outcome: Outcome) -> Bool {
+  opaque
+
   any path: Path {
     is_path(tree, path, from, to) and is_outcome_along(tree, path, seen, outcome)
   }

@@ -4,7 +4,10 @@
 // below has that proved impossible, for the methods and all that they call.
 must not panic
 
+part proofs/holds
+
 import tasks
+import ./convert { stays_missing }
 import ./history { Sample, Time }
 import ./subscriber { Batch, Held, Sighting, Subscriber, answer_count, held_count }
 import ./tree { Name, Refusal, Tree, Update, differs_only_at, has_taken }
@@ -40,6 +43,8 @@ pub type Broker {
 }
   // A subscriber accepts an unbroken run of sightings, which reaches the latest unless it's closed.
   claim every _, subscriber in @subscribers { is_up_to_date(subscriber, @last_number) }
+  // A held sighting can't be converted yet, and what it waits for is what's missing now.
+  claim every _, subscriber in @subscribers { subscriber.has_true_holds(@tree) }
 
 spec fn is_up_to_date(subscriber: Subscriber, last_number: Int) -> Bool {
   accepted = subscriber.accepted
@@ -75,6 +80,7 @@ pub fn Broker.add_sample(edit self, update: Update) -> Refusal? {
   old_start = @tree.oldest_time(update.child)
   if @tree.add_sample(update) is some(refusal) { return refusal }
   start = @tree.oldest_time(update.child)
+  proof others_stay_true(old @tree, update, @tree)
   for id, edit subscriber in @subscribers {
     subscriber.retry(@tree, held => is_affected(held, update, old_start, start))
     wake(id, subscriber)

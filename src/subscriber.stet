@@ -1,5 +1,5 @@
 // One subscriber, and the answers that it's owed.
-import ./convert { Missing, Outcome }
+import ./convert { Missing, Outcome, is_outcome }
 import ./history { Sample }
 import ./tree { Name, Tree }
 
@@ -45,6 +45,19 @@ pub spec fn answer_count(answers: [Answer], number: Int) -> Int {
   answers.count(it => it.sighting.number == number)
 }
 
+// Whether that's the sighting's outcome for this viewer, as the links now stand.
+pub spec fn Sighting.has_outcome(self, tree: Tree, viewer: Name, outcome: Outcome) -> Bool {
+  is_outcome(tree, @sample, @frame, viewer, outcome)
+}
+
+pub spec fn Held.is_true(self, tree: Tree, viewer: Name) -> Bool {
+  @sighting.has_outcome(tree, viewer, :missing(@missing))
+}
+
+pub spec fn Subscriber.has_true_holds(self, tree: Tree) -> Bool {
+  every held in @held { held.is_true(tree, @frame) }
+}
+
 pub fn Subscriber.new(frame: Name) -> Subscriber { Subscriber { frame } }
 
 // Takes a new sighting. A subscriber that's too far behind is closed instead, so that what it does
@@ -52,6 +65,8 @@ pub fn Subscriber.new(frame: Name) -> Subscriber { Subscriber { frame } }
 pub fn Subscriber.offer(edit self, tree: Tree, sighting: Frozen<Sighting>) {
   claim @is_closed == (old @is_closed or old @outbox.size >= max_unsent)
   claim @accepted == if @is_closed { old @accepted } else { old @accepted + [sighting.number] }
+  claim @frame == old @frame
+  claim if (old self).has_true_holds(tree) { @has_true_holds(tree) }
 
   if @outbox.size >= max_unsent { @close() }
   if @is_closed { return }
@@ -61,7 +76,10 @@ pub fn Subscriber.offer(edit self, tree: Tree, sighting: Frozen<Sighting>) {
 
 // Tries again to convert each held sighting that `is_affected` picks.
 pub fn Subscriber.retry(edit self, tree: Tree, is_affected: fn(Held) -> Bool) {
-  claim @accepted == old @accepted and @is_closed == old @is_closed
+  claim @accepted == old @accepted and @is_closed == old @is_closed and @frame == old @frame
+  claim if every held in old @held { is_affected(held) or held.is_true(tree, @frame) } {
+    @has_true_holds(tree)
+  }
 
   if not @held.any(is_affected) { return }
   waiting = replace(edit @held, [])
@@ -87,6 +105,8 @@ spec fn is_split(held: [Held], outbox: [Answer], reviewed: [Held], earlier: [Ans
 }
 
 fn Sighting.convert(self, tree: Tree, viewer: Name) -> Outcome {
+  claim @has_outcome(tree, viewer, result)
+
   convert.convert(tree, @sample, @frame, viewer)
 }
 
@@ -107,7 +127,11 @@ fn answer_or_hold(
 // Answers each held sighting that `is_over` picks with a notice.
 pub fn Subscriber.give_up(edit self, is_over: fn(Held) -> Bool) {
   claim every held in @held { not is_over(held) }
-  claim @accepted == old @accepted and @is_closed == old @is_closed
+  claim every held in @held {
+    any earlier in old @held { identical(held, earlier) }
+  }
+
+  claim @accepted == old @accepted and @is_closed == old @is_closed and @frame == old @frame
 
   waiting = replace(edit @held, [])
   for i, held in waiting {

@@ -1,4 +1,4 @@
-// Why a conversion has only one outcome.
+// Why a conversion has only one outcome, and which samples leave it alone.
 part of convert
 
 proof fn paths_agree(tree: Tree, from: Name, to: Name) {
@@ -62,4 +62,50 @@ proof fn climb_alike(tree: Tree, a: [Name], b: [Name], i: Int, j: Int, steps: In
   claim a[i + steps] == b[j + steps]
 
   if steps > 0 { climb_alike(tree, a, b, i, j, steps - 1) }
+}
+
+// Another sample for a link leaves a notice true, unless it's one that the notice waits for, or it
+// pushes out those around the sighting's time.
+pub proof fn stays_missing(
+  before: Tree,
+  update: Update,
+  after: Tree,
+  seen: Sample,
+  from: Name,
+  to: Name,
+  missing: Missing,
+) {
+  require has_taken(before, update, after), before.links.has(update.child)
+  require is_outcome(before, seen, from, to, :missing(missing))
+  require not (before.links[update.child].history.oldest().time
+    <= seen.time
+    < after.links[update.child].history.oldest().time)
+  require not (seen.time <= update.sample.time
+    and missing is :no_sample(awaited, _, _)
+    and awaited == update.child)
+  claim is_outcome(after, seen, from, to, :missing(missing))
+
+  prove every frame: Name {
+    after.links.get(frame)?.parent == before.links.get(frame)?.parent
+      and after.links.has(frame) == before.links.has(frame)
+  }
+
+  prove every frame: Name {
+    has_gap(after, frame, seen.time, :too_old) == has_gap(before, frame, seen.time, :too_old)
+  }
+
+  prove every frame: Name {
+    if has_gap(after, frame, seen.time, :late) { has_gap(before, frame, seen.time, :late) }
+  }
+
+  prove if missing is :no_sample(child, _, gap) { has_gap(after, child, seen.time, gap) }
+  prove every path: Path {
+    if is_path(before, path, from, to) { is_path(after, path, from, to) }
+  }
+
+  prove every path: Path {
+    if is_path(before, path, from, to) and is_outcome_along(before, path, seen, :missing(missing)) {
+      is_outcome_along(after, path, seen, :missing(missing))
+    }
+  }
 }
