@@ -9,7 +9,9 @@ part proofs/holds
 import tasks
 import ./convert { stays_missing }
 import ./history { Sample, Time }
-import ./subscriber { Batch, Held, Sighting, Subscriber, answer_count, held_count }
+import ./subscriber {
+  Answer, Batch, Held, Sighting, Subscriber, answer_count, held_count, only_adds,
+}
 import ./tree { Name, Refusal, Tree, Update, differs_only_at, has_taken }
 
 // One sample may release every held sighting while all clients wait. That work is this limit times
@@ -45,6 +47,20 @@ pub type Broker {
   claim every _, subscriber in @subscribers { is_up_to_date(subscriber, @last_number) }
   // A held sighting can't be converted yet, and what it waits for is what's missing now.
   claim every _, subscriber in @subscribers { subscriber.has_true_holds(@tree) }
+  // Each answer is true of the links as they stand when it's put in the outbox.
+  claim every method {
+    every id, subscriber in @subscribers {
+      only_adds(
+        (old self).outbox_of(id),
+        subscriber.outbox,
+        answer => answer.is_true(@tree, subscriber.frame),
+      )
+    }
+  }
+
+spec fn Broker.outbox_of(self, id: SubscriberId) -> [Answer] {
+  if @subscribers.get(id) is some(subscriber) { subscriber.outbox } else { [] }
+}
 
 spec fn is_up_to_date(subscriber: Subscriber, last_number: Int) -> Bool {
   accepted = subscriber.accepted

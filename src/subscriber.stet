@@ -58,6 +58,17 @@ pub spec fn Subscriber.has_true_holds(self, tree: Tree) -> Bool {
   every held in @held { held.is_true(tree, @frame) }
 }
 
+pub spec fn Answer.is_true(self, tree: Tree, viewer: Name) -> Bool {
+  @sighting.has_outcome(tree, viewer, @outcome)
+}
+
+// Each answer in the outbox was in the same place in `earlier`, or else is new and passes `test`.
+pub spec fn only_adds(earlier: [Answer], outbox: [Answer], test: fn(Answer) -> Bool) -> Bool {
+  every i in 0..outbox.size {
+    if i < earlier.size { identical(outbox[i], earlier[i]) } else { test(outbox[i]) }
+  }
+}
+
 pub fn Subscriber.new(frame: Name) -> Subscriber { Subscriber { frame } }
 
 // Takes a new sighting. A subscriber that's too far behind is closed instead, so that what it does
@@ -67,6 +78,9 @@ pub fn Subscriber.offer(edit self, tree: Tree, sighting: Frozen<Sighting>) {
   claim @accepted == if @is_closed { old @accepted } else { old @accepted + [sighting.number] }
   claim @frame == old @frame
   claim if (old self).has_true_holds(tree) { @has_true_holds(tree) }
+  claim if (old self).has_true_holds(tree) {
+    only_adds(old @outbox, @outbox, answer => answer.is_true(tree, @frame))
+  }
 
   if @outbox.size >= max_unsent { @close() }
   if @is_closed { return }
@@ -80,6 +94,8 @@ pub fn Subscriber.retry(edit self, tree: Tree, is_affected: fn(Held) -> Bool) {
   claim if every held in old @held { is_affected(held) or held.is_true(tree, @frame) } {
     @has_true_holds(tree)
   }
+
+  claim only_adds(old @outbox, @outbox, answer => answer.is_true(tree, @frame))
 
   if not @held.any(is_affected) { return }
   waiting = replace(edit @held, [])
@@ -126,6 +142,10 @@ fn answer_or_hold(
 
 // Answers each held sighting that `is_over` picks with a notice.
 pub fn Subscriber.give_up(edit self, is_over: fn(Held) -> Bool) {
+  claim only_adds(old @outbox, @outbox, answer => {
+    any held in old @held { is_over(held) and identical(answer, held.notice()) }
+  })
+
   claim every held in @held { not is_over(held) }
   claim every held in @held {
     any earlier in old @held { identical(held, earlier) }
