@@ -57,6 +57,16 @@ pub type Broker {
       )
     }
   }
+  // The methods that are left out here say for themselves which holds and subscriptions they end.
+  claim every method except [publish, expire, close, unsubscribe] {
+    @keeps_subscribers(old self, _ => false)
+  }
+
+spec fn Broker.keeps_subscribers(self, before: Broker, is_over: fn(Sighting) -> Bool) -> Bool {
+  every id, earlier in before.subscribers {
+    @subscribers.has(id) and @subscribers[id].carries_on(earlier, is_over)
+  }
+}
 
 spec fn Broker.outbox_of(self, id: SubscriberId) -> [Answer] {
   if @subscribers.get(id) is some(subscriber) { subscriber.outbox } else { [] }
@@ -150,6 +160,16 @@ pub fn Broker.publish(
     }
   }
 
+  // It's the sighting as it was published, and it may be held for the whole hold.
+  claim if result is some(number) {
+    published = Frozen.of(Sighting { number, label, frame, sample, deadline: now + @hold })
+    every id, earlier in old @subscribers {
+      @subscribers.has(id) and @subscribers[id].was_offered(earlier, published)
+    }
+  } else {
+    @last_number == Int.max_value() and identical(self, old self)
+  }
+
   @last_number = try @last_number.checked_add(1)
   sighting =
     Frozen.of(Sighting { number: @last_number, label, frame, sample, deadline: now + @hold })
@@ -168,6 +188,8 @@ pub fn Broker.expire(edit self, now: MonotonicTime) {
     every held in subscriber.held { now < held.sighting.deadline }
   }
 
+  claim @keeps_subscribers(old self, sighting => sighting.deadline <= now)
+
   for id, edit subscriber in @subscribers {
     subscriber.give_up(held => held.sighting.deadline <= now)
     wake(id, subscriber)
@@ -175,11 +197,23 @@ pub fn Broker.expire(edit self, now: MonotonicTime) {
 }
 
 pub fn Broker.next_deadline(self) -> MonotonicTime? {
+  claim every _, subscriber in @subscribers {
+    every held in subscriber.held { result is some(next) and next <= held.sighting.deadline }
+  }
+
   @subscribers.filter_map((_, subscriber) => subscriber.next_deadline()).min()
 }
 
 // Returns none if there's no room for another subscriber.
 pub fn Broker.subscribe(edit self, frame: Name) -> SubscriberId? {
+  claim if result is some(id) {
+    not (old @subscribers).has(id)
+      and @subscribers.get(id)?.frame == frame
+      and not @subscribers[id].is_closed
+  } else {
+    every id in 0..max_subscribers { @subscribers.has(id) }
+  }
+
   for id in 0..max_subscribers {
     if @subscribers.has(id) { continue }
     @subscribers[id] = Subscriber(frame)
@@ -191,16 +225,31 @@ pub fn Broker.subscribe(edit self, frame: Name) -> SubscriberId? {
 
 // Stops a subscriber's sightings. All that it's still owed will be in its next batch.
 pub fn Broker.close(edit self, id: SubscriberId) {
+  claim @leaves_others(old self, id)
+  claim if (old @subscribers).has(id) { @subscribers.get(id)?.is_closed == true }
+
   if edit @subscribers.get(id) is some(subscriber) { subscriber.close() }
 }
 
-pub fn Broker.unsubscribe(edit self, id: SubscriberId) { @subscribers.swap_remove(id) }
+pub fn Broker.unsubscribe(edit self, id: SubscriberId) {
+  claim @leaves_others(old self, id)
+
+  @subscribers.swap_remove(id)
+}
+
+spec fn Broker.leaves_others(self, before: Broker, id: SubscriberId) -> Bool {
+  every other: SubscriberId {
+    other == id or identical(@subscribers.get(other), before.subscribers.get(other))
+  }
+}
 
 pub fn Broker.has_answers(self, id: SubscriberId) -> Bool {
   @subscribers.get(id) is some(subscriber) and not subscriber.outbox.is_empty()
 }
 
 pub fn Broker.take_answers(edit self, id: SubscriberId) -> Batch {
+  claim identical(result.answers[..], (old self).outbox_of(id)) and @leaves_others(old self, id)
+
   edit subscriber = @subscribers.get(id) else return Batch { answers: [], is_last: true }
   subscriber.take_answers()
 }

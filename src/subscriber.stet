@@ -35,6 +35,7 @@ pub type Subscriber {
       == held_count(@held, number) + answer_count(@outbox, number) + answer_count(@taken, number)
   }
   claim if @is_closed { @held.is_empty() }
+  claim every held in @held { not is_final(:missing(held.missing)) }
   claim @held.size <= max_held and @held.size + @outbox.size <= max_held + max_unsent
 
 pub spec fn held_count(held: [Held], number: Int) -> Int {
@@ -69,6 +70,51 @@ pub spec fn only_adds(earlier: [Answer], outbox: [Answer], test: fn(Answer) -> B
   }
 }
 
+// Whether waiting for more samples would be of no use.
+spec fn is_final(outcome: Outcome) -> Bool {
+  outcome is :converted(_) | :missing(:no_sample(_, _, :too_old))
+}
+
+spec fn is_among(sighting: Frozen<Sighting>, held: [Held]) -> Bool {
+  any one in held { identical(one.sighting, sighting) }
+}
+
+// It has the same sightings as it had `earlier`. Those that were held still are, unless their
+// outcome is final or `is_over` picks them.
+pub spec fn Subscriber.carries_on(
+  self,
+  earlier: Subscriber,
+  is_over: fn(Sighting) -> Bool,
+) -> Bool {
+  @frame == earlier.frame
+    and @accepted == earlier.accepted
+    and @is_closed == earlier.is_closed
+    and (every held in @held { is_among(held.sighting, earlier.held) })
+    and only_adds(earlier.outbox, @outbox, answer => {
+      is_among(answer.sighting, earlier.held)
+        and (is_final(answer.outcome) or is_over(answer.sighting))
+    })
+}
+
+// The sighting is held, unless its outcome is final or there's no room. Only a subscriber that's
+// too far behind is closed instead.
+pub spec fn Subscriber.was_offered(self, earlier: Subscriber, sighting: Frozen<Sighting>) -> Bool {
+  if @frame != earlier.frame { return false }
+  if earlier.is_closed or earlier.outbox.size >= max_unsent {
+    return @is_closed
+      and only_adds(earlier.outbox, @outbox, answer => is_among(answer.sighting, earlier.held))
+  }
+
+  is_held = @held.last() is some(last)
+    and identical(@held, earlier.held + [Held { sighting, missing: last.missing }])
+    and identical(@outbox, earlier.outbox)
+  is_answered = @outbox.last() is some(last)
+    and identical(@outbox, earlier.outbox + [Answer { sighting, outcome: last.outcome }])
+    and identical(@held, earlier.held)
+    and (is_final(last.outcome) or earlier.held.size == max_held)
+  not @is_closed and (is_held or is_answered)
+}
+
 pub fn Subscriber.new(frame: Name) -> Subscriber { Subscriber { frame } }
 
 // Takes a new sighting. A subscriber that's too far behind is closed instead, so that what it does
@@ -76,7 +122,7 @@ pub fn Subscriber.new(frame: Name) -> Subscriber { Subscriber { frame } }
 pub fn Subscriber.offer(edit self, tree: Tree, sighting: Frozen<Sighting>) {
   claim @is_closed == (old @is_closed or old @outbox.size >= max_unsent)
   claim @accepted == if @is_closed { old @accepted } else { old @accepted + [sighting.number] }
-  claim @frame == old @frame
+  claim @was_offered(old self, sighting)
   claim if (old self).has_true_holds(tree) { @has_true_holds(tree) }
   claim if (old self).has_true_holds(tree) {
     only_adds(old @outbox, @outbox, answer => answer.is_true(tree, @frame))
@@ -90,7 +136,7 @@ pub fn Subscriber.offer(edit self, tree: Tree, sighting: Frozen<Sighting>) {
 
 // Tries again to convert each held sighting that `is_affected` picks.
 pub fn Subscriber.retry(edit self, tree: Tree, is_affected: fn(Held) -> Bool) {
-  claim @accepted == old @accepted and @is_closed == old @is_closed and @frame == old @frame
+  claim @carries_on(old self, _ => false)
   claim if every held in old @held { is_affected(held) or held.is_true(tree, @frame) } {
     @has_true_holds(tree)
   }
