@@ -35,6 +35,15 @@ test "a joint turns the short way, whichever sign its quaternion has" {
   expect is_near(history.pose_at(10), placed(0.0, 0.0, 180.0))
 }
 
+test "the slightest turn is interpolated, and so is half a turn, one way or the other" {
+  degrees = each(0.0, 1e-6, 0.01, 1.0, 3.0, 179.999)
+  slight = history_of([sample(0), sample(4, degrees: degrees)])
+  expect is_near(slight.pose_at(1), placed(0.0, 0.0, degrees / 4.0))
+
+  halfway = history_of([sample(0), sample(4, degrees: 180.0)]).pose_at(2)
+  expect [90.0, -90.0].any(turn => is_near(halfway, placed(0.0, 0.0, turn)))
+}
+
 test "the largest timestamps keep their microseconds" {
   last = Int.max_value()
   history = history_of([sample(last - 4), sample(last, 4.0)])

@@ -215,6 +215,40 @@ test "a subscription starts with the next sighting, and a connection has only on
   })
 }
 
+test "a link outlasts its device's connection" {
+  with_server(() => {
+    subscribe("arm")
+    _ = move("robot", "arm floor 0") + see("camera", "floor 5")
+    close("robot")
+    wait(1s)
+    expect move("robot", "arm floor 10", 10) == "ok\n"
+    expect receive("arm") == "seen 1 part floor 5 -5 0 0 0 0 0 1\n"
+  })
+}
+
+test "a subscriber gets nothing that was held for the one whose place it took" {
+  with_server(() => {
+    subscribe("arm")
+    subscribe("cart")
+    _ = see("camera", "floor 5")
+    close("arm")
+    wait(1s)
+    subscribe("crane")
+    wait(10s)
+    expect receive("crane") == ""
+    expect receive("cart") == "missing 1 part floor 5 unlinked floor cart\n"
+  })
+}
+
+test "with no hold, a late link is named at once" {
+  scenarios.run(main, settings: ["--listen", "127.0.0.1:8090", "--hold", "0ms"], () => {
+    subscribe("arm")
+    _ = move("robot", "arm floor 0")
+    expect send("arm", "see part floor 5 0 0 0 0 0 0 1\n")
+      == "ok 1\nmissing 1 part floor 5 late arm floor\n"
+  })
+}
+
 test "a subscriber that leaves makes room for another" {
   with_server(() => {
     for i in 0..32 { subscribe("arm{i}") }

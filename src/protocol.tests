@@ -45,3 +45,13 @@ expect [100.0, -0.5, 0.0, -1e-12, 1e-9, 2.0 / 3.0, 1e9].map(number_word).join(" 
   == "100 -0.5 0 0 0.000000001 0.666666667 1000000000"
 
 expect pose_words(placed(1.0, 2.0, 300.0)) == "1 2 0 0 0 -0.5 0.866025404"
+
+test "each of a pose's seven numbers keeps its place" {
+  numbers = "1 -2 3.5 0.1 -0.3 0.54 0.78"
+  pose = parse_sample("0", numbers.words().list()).pose
+  expect [pose.at.x, pose.at.y, pose.at.z] == [1.0, -2.0, 3.5]
+  expect pose_words(pose) == numbers
+}
+
+expect parse_command([0xff]) fails :bad_command
+expect refusal_line(:too_many_links) == "error too_many_links\n"
