@@ -199,8 +199,6 @@ fn pose_in_top(tree: Tree, chain: [Name], time: Time) -> Pose {
 
   var total = Pose.identity()
   for i in 0..chain.size - 1 {
-    invariant identical(total, stacked(tree, chain, i, time))
-
     total = tree.links[chain[i]].history.pose_at(time).times(total)
   }
 

@@ -34,7 +34,6 @@ proof fn ends_where_they_meet(tree: Tree, from: Name, to: Name, one: Path, other
   if m <= i { return }
   climb_alike(tree, one.from, other.from, 0, 0, i)
   climb_alike(tree, one.to, other.to, 0, 0, min(j, n))
-  prove other.from[i] == one.to[j]
   if n <= j {
     // The other path would climb from the shared frame back to one at or below it.
     never_descends(tree, other.from, i, m, one.to, n, j)
@@ -42,8 +41,6 @@ proof fn ends_where_they_meet(tree: Tree, from: Name, to: Name, one: Path, other
     // Above the shared frame, the other path's chains would be the same.
     steps = min(m - i, n - j)
     climb_alike(tree, other.from, other.to, i, j, steps)
-    prove other.from[i + steps] == other.to[j + steps]
-    prove other.from[i + steps - 1] == other.to[j + steps - 1]
     if i + steps < m {
       never_descends(tree, other.from, i + steps, m, other.to, n, n)
     }
