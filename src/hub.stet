@@ -61,6 +61,7 @@ pub type Broker {
   claim every method except [publish, expire, close, unsubscribe] {
     @keeps_subscribers(old self, _ => false)
   }
+  claim every method except [add_sample, unlink] { identical(@tree, old @tree) }
 
 spec fn Broker.keeps_subscribers(self, before: Broker, is_over: fn(Sighting) -> Bool) -> Bool {
   every id, earlier in before.subscribers {
@@ -226,7 +227,9 @@ pub fn Broker.subscribe(edit self, frame: Name) -> SubscriberId? {
 // Stops a subscriber's sightings. All that it's still owed will be in its next batch.
 pub fn Broker.close(edit self, id: SubscriberId) {
   claim @leaves_others(old self, id)
-  claim if (old @subscribers).has(id) { @subscribers.get(id)?.is_closed == true }
+  claim if (old @subscribers).has(id) {
+    @subscribers.has(id) and @subscribers[id].was_closed((old @subscribers)[id])
+  }
 
   if edit @subscribers.get(id) is some(subscriber) { subscriber.close() }
 }

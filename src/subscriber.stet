@@ -99,11 +99,7 @@ pub spec fn Subscriber.carries_on(
 // The sighting is held, unless its outcome is final or there's no room. Only a subscriber that's
 // too far behind is closed instead.
 pub spec fn Subscriber.was_offered(self, earlier: Subscriber, sighting: Frozen<Sighting>) -> Bool {
-  if @frame != earlier.frame { return false }
-  if earlier.is_closed or earlier.outbox.size >= max_unsent {
-    return @is_closed
-      and only_adds(earlier.outbox, @outbox, answer => is_among(answer.sighting, earlier.held))
-  }
+  if earlier.is_closed or earlier.outbox.size >= max_unsent { return @was_closed(earlier) }
 
   is_held = @held.last() is some(last)
     and identical(@held, earlier.held + [Held { sighting, missing: last.missing }])
@@ -112,7 +108,14 @@ pub spec fn Subscriber.was_offered(self, earlier: Subscriber, sighting: Frozen<S
     and identical(@outbox, earlier.outbox + [Answer { sighting, outcome: last.outcome }])
     and identical(@held, earlier.held)
     and (is_final(last.outcome) or earlier.held.size == max_held)
-  not @is_closed and (is_held or is_answered)
+  @frame == earlier.frame and not @is_closed and (is_held or is_answered)
+}
+
+pub spec fn Subscriber.was_closed(self, earlier: Subscriber) -> Bool {
+  @is_closed
+    and @frame == earlier.frame
+    and @accepted == earlier.accepted
+    and only_adds(earlier.outbox, @outbox, answer => is_among(answer.sighting, earlier.held))
 }
 
 pub fn Subscriber.new(frame: Name) -> Subscriber { Subscriber { frame } }
