@@ -26,8 +26,13 @@ pub fn handle_connection(edit connection: listener.Connection) {
     or Hub.close called
     or run_commands failed listener.EndReason(:aborted)
 
+  claim before Hub.close(id) { Hub.subscribe returned some(id) }
+
   // Those last answers are then taken, and passed on for sending.
-  claim after Hub.close(id) returned _ { Hub.take_answers(id) called and send_answers called }
+  claim after Hub.close(id) returned _ {
+    Hub.take_answers(id) called and Hub.take_answers.calls.size == 1 and send_answers called
+  }
+
   claim before send_answers(_, answers) {
     last Hub.take_answers returned batch and identical(answers, batch.answers)
   }
@@ -51,6 +56,9 @@ pub fn handle_connection(edit connection: listener.Connection) {
 
 fn run_commands(edit connection: listener.Connection, edit subscription: Subscription?) {
   claim if Hub.subscribe returned some(_) { subscription is not none }
+  claim if subscription?.id is some(id) {
+    old subscription?.id == id or Hub.subscribe returned some(id)
+  }
 
   loop {
     command = protocol.parse_command(next_line(edit connection, subscription?.id))
