@@ -18,6 +18,7 @@
 ## Other rules
 - Only the links between the two frames are needed. One above both of them is never waited for.
 - If several links are missing, a notice names one that's too old ahead of one that's late, and otherwise the first that's met going up from the sighting's frame, and then from the subscriber's.
+- A held sighting gets its `too_old` notice as soon as a link on its path drops the samples that it needed.
 - A subscriber holds at most 512 sightings. One more that can't be converted gets its notice at once.
 - A hold is cut short, with its notice, when the subscriber's connection is ending. Closing the sending side ends a connection.
 - A sighting is converted with the links that the broker has at that moment. So send a new `fix` before the sightings that it should apply to.
