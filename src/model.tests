@@ -1,8 +1,6 @@
 // A slow, plain version of the rules, which calls nothing of the broker's. It needs no quaternions,
 // since it keeps a rotation as the three directions that the axes are turned to.
 
-import arrays
-
 pub type Point = [F64; 3]
 
 pub data Placement { offset: Point, axes: [Point; 3] }
@@ -31,10 +29,13 @@ fn cross(a: Point, b: Point) -> Point {
 
 // Rodrigues' formula. The hinge has a length of 1.
 fn turned(axes: [Point; 3], hinge: Point, angle: F64) -> [Point; 3] {
-  arrays.map(axes, axis => {
+  var moved = axes
+  for i, axis in axes {
     around = plus(scaled(axis, angle.cos()), angle.sin(), cross(hinge, axis))
-    plus(around, dot(hinge, axis) * (1.0 - angle.cos()), hinge)
-  })
+    moved[i] = plus(around, dot(hinge, axis) * (1.0 - angle.cos()), hinge)
+  }
+
+  moved
 }
 
 pub fn Placement.new(offset: Point, hinge: Point, angle: F64) -> Placement {
@@ -49,7 +50,8 @@ pub fn Placement.outward(self, point: Point) -> Point {
 }
 
 fn Placement.inward(self, point: Point) -> Point {
-  arrays.map(@axes, axis => dot(axis, plus(point, -1.0, @offset)))
+  relative = plus(point, -1.0, @offset)
+  [dot(@axes[0], relative), dot(@axes[1], relative), dot(@axes[2], relative)]
 }
 
 // Finds the one hinge that turns these axes onto the goal's, and turns them part of the way.
