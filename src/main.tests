@@ -342,6 +342,43 @@ test "a subscriber that stops reading delays nobody, and what it does get has no
   })
 }
 
+// Subscribes "arm", and publishes more sightings than it may leave unread.
+fn fall_behind() {
+  subscribe("arm")
+  for _ in 0..15 {
+    _ = send("camera", "see part arm 5 0 0 0 0 0 0 1\n".repeat(1000))
+  }
+}
+
+// Sends text, and returns all that arrives until the broker closes the connection.
+fn send_last(connection: Str, text: Str) -> Text {
+  reply = write_bytes_until(connection, text, 2m, _ => false)
+  expect reply.is_closed()
+  reply.bytes().utf8_lossy()
+}
+
+// Starts a shutdown, and a second later starts to read.
+fn receive_in_shutdown(connection: Str) -> Text {
+  (_, text) = tasks.all(
+    () => send_sigterm(),
+    () => {
+      _ = tasks.sleep(1s)
+      send_last(connection, "")
+    },
+  )
+  text
+}
+
+test "a subscriber that was cut off is told so, even if the broker shuts down first" {
+  set_time_limit(120s)
+  with_server(() => {
+    fall_behind()
+    text = receive_in_shutdown("arm")
+    expect text.lines().size < 15_000
+    expect text.lines().last() == "bye too_slow"
+  })
+}
+
 test "a sighting that there's no room to hold gets its notice at once" {
   with_server(() => {
     subscribe("arm")
