@@ -342,10 +342,10 @@ test "a subscriber that stops reading delays nobody, and what it does get has no
   })
 }
 
-// Subscribes "arm", and publishes more sightings than it may leave unread.
-fn fall_behind() {
+// Subscribes "arm", and publishes sightings while it reads nothing.
+fn fall_behind(thousands: Int) {
   subscribe("arm")
-  for _ in 0..15 {
+  for _ in 0..thousands {
     _ = send("camera", "see part arm 5 0 0 0 0 0 0 1\n".repeat(1000))
   }
 }
@@ -372,10 +372,33 @@ fn receive_in_shutdown(connection: Str) -> Text {
 test "a subscriber that was cut off is told so, even if the broker shuts down first" {
   set_time_limit(120s)
   with_server(() => {
-    fall_behind()
+    fall_behind(15)
     text = receive_in_shutdown("arm")
     expect text.lines().size < 15_000
     expect text.lines().last() == "bye too_slow"
+  })
+}
+
+test "however a session ends, a subscriber gets every answer or is told that it was too slow" {
+  set_time_limit(120s)
+  thousands = each(3, 15)
+  (last_words, reason) = each(
+    ("wave\n", "bad_command"),
+    ("x".repeat(1025) + "\n", "too_long"),
+    ("unli", "idle"),
+    ("", "shutting_down"),
+  )
+  with_server(() => {
+    fall_behind(thousands)
+    text = if reason == "shutting_down" {
+      receive_in_shutdown("arm")
+    } else {
+      send_last("arm", last_words)
+    }
+
+    has_all = text.count("seen") == 1000 * thousands
+    expect has_all == (thousands == 3)
+    expect text.lines().last() == "bye {if has_all { reason } else { "too_slow" }}"
   })
 }
 

@@ -81,7 +81,7 @@ def working_cell():
 
 
 def burst():
-    """A subscriber that reads keeps up with a flood, beside one that doesn't and is cut off."""
+    """A subscriber that reads keeps up with a flood, beside two that don't and are cut off."""
     count = 200_000
     batch = 10_000  # as far as a subscriber may fall behind
     label = "p" * 64
@@ -90,14 +90,16 @@ def burst():
         return f"seen {number} {label} arm 5 1 2 3 {UNTURNED}".split()
 
     with broker("a burst", hold="250ms"):
-        reader, stalled, camera = Client("arm"), Client("arm"), Client()
+        reader, stalled, leaving, camera = Client("arm"), Client("arm"), Client("arm"), Client()
         for first in range(1, count, batch):
             reading = pool.submit(reader.read, batch)
             camera.tell([f"see {label} arm 5 1 2 3 {UNTURNED}"] * batch)
             assert reading.result() == [answer(first + i) for i in range(batch)]
-        *answers, goodbye = [line.split() for line in stalled.lines]
-        assert goodbye == ["bye", "too_slow"]
-        assert answers == [answer(i + 1) for i in range(len(answers))]
+        leaving.socket.shutdown(socket.SHUT_WR)
+        for subscriber in [stalled, leaving]:
+            *answers, goodbye = [line.split() for line in subscriber.lines]
+            assert goodbye == ["bye", "too_slow"], goodbye
+            assert answers == [answer(i + 1) for i in range(len(answers))]
 
 
 def half_close():
