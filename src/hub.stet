@@ -224,14 +224,19 @@ pub fn Broker.subscribe(edit self, frame: Name) -> SubscriberId? {
   none
 }
 
-// Stops a subscriber's sightings. All that it's still owed will be in its next batch.
-pub fn Broker.close(edit self, id: SubscriberId) {
+// Stops a subscriber's sightings. All that it's still owed will be in its next batch. Returns true
+// if it had already been cut off.
+pub fn Broker.close(edit self, id: SubscriberId) -> Bool {
+  claim result == ((old @subscribers).get(id)?.is_closed == true)
   claim @leaves_others(old self, id)
   claim if (old @subscribers).has(id) {
     @subscribers.has(id) and @subscribers[id].was_closed((old @subscribers)[id])
   }
 
-  if edit @subscribers.get(id) is some(subscriber) { subscriber.close() }
+  edit subscriber = @subscribers.get(id) else return false
+  was_cut_off = subscriber.is_closed
+  subscriber.close()
+  was_cut_off
 }
 
 pub fn Broker.unsubscribe(edit self, id: SubscriberId) {

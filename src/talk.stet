@@ -21,6 +21,18 @@ unique type Subscription { id: SubscriberId } cleanup Hub.unsubscribe(id)
 data TooSlow {}
 
 pub fn handle_connection(edit connection: listener.Connection) {
+  run_session(edit connection) catch e {
+    match e {
+      // A bad line closes the connection, since the client may be speaking some other protocol.
+      Malformed(malformed) => connection.send("bye {malformed.name}\n")
+      TooSlow(_) => connection.send("bye too_slow\n")
+      listener.EndReason(reason) => fail reason
+    }
+  }
+}
+
+// Fails with the reason that the session ended.
+fn run_session(edit connection: listener.Connection) {
   // Unless the connection broke, a subscriber is closed, which answers all that it held.
   claim not Hub.subscribe returned some(_)
     or Hub.close called
@@ -37,20 +49,19 @@ pub fn handle_connection(edit connection: listener.Connection) {
     last Hub.take_answers returned batch and identical(answers, batch.answers)
   }
 
+  // Nothing else that ends the session hides that a subscriber has missed sightings.
+  claim not Hub.close returned true or fails TooSlow or send_answers failed _
+
   var subscription: Subscription? = none
   run_commands(edit connection, edit subscription) catch e {
     // However the session ends, a subscriber is first sent all that it's owed.
     if subscription?.id is some(id) and e is not listener.EndReason(:aborted) {
-      Hub.close(id)
+      was_cut_off = Hub.close(id)
       send_answers(edit connection, Hub.take_answers(id).answers)
+      if was_cut_off { fail TooSlow {} }
     }
 
-    match e {
-      // A bad line closes the connection, since the client may be speaking some other protocol.
-      Malformed(malformed) => connection.send("bye {malformed.name}\n")
-      TooSlow(_) => connection.send("bye too_slow\n")
-      listener.EndReason(reason) => fail reason
-    }
+    fail e
   }
 }
 
