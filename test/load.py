@@ -1,7 +1,8 @@
 #!/usr/bin/env python3
-"""Runs the built broker on real sockets: a working cell, a burst, a half-close and every limit."""
+"""Runs the built broker on real sockets: a working cell, bursts, a half-close and every limit."""
 import math
 import os
+import signal
 import socket
 import subprocess
 import time
@@ -20,7 +21,7 @@ def broker(title, hold):
     try:
         assert process.stdout.readline().startswith(b"listening on")
         start = time.monotonic()
-        yield
+        yield process
         print(f"{title}: {time.monotonic() - start:.1f} s")
         process.terminate()
         assert process.wait(10) == 0
@@ -102,6 +103,23 @@ def burst():
             assert answers == [answer(i + 1) for i in range(len(answers))]
 
 
+def crowd():
+    """Cameras that all send at once don't get a subscriber cut off before it has had a turn."""
+    with broker("a crowd", hold="250ms") as process:
+        arm = Client("arm")
+        cameras = [Client() for _ in range(32)]
+        for camera in cameras:
+            camera.tell([f"move belt arm 0 0 0 0 {UNTURNED}"])
+
+        process.send_signal(signal.SIGSTOP)  # It then finds all the cameras' lines at once.
+        for camera in cameras:
+            camera.socket.sendall(f"see p arm 5 0 0 0 {UNTURNED}\n".encode() * 400)
+        process.send_signal(signal.SIGCONT)
+
+        for number, words in enumerate(arm.read(12_800), 1):
+            assert words == f"seen {number} p arm 5 0 0 0 {UNTURNED}".split(), words
+
+
 def half_close():
     """A subscriber that closes its sending side is answered first. Scenes can't close one side."""
     with broker("a half-close", hold="10m"):
@@ -153,5 +171,6 @@ def every_limit():
 
 working_cell()
 burst()
+crowd()
 half_close()
 every_limit()
