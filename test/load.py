@@ -8,6 +8,7 @@ import subprocess
 import time
 from concurrent.futures import ThreadPoolExecutor
 from contextlib import contextmanager
+from itertools import product
 
 PORT = int(os.environ["PORT"])
 UNTURNED = "0 0 0 1"
@@ -103,21 +104,30 @@ def burst():
             assert answers == [answer(i + 1) for i in range(len(answers))]
 
 
-def crowd():
+def crowd(camera_count, arm_count, frame):
     """Cameras that all send at once don't get a subscriber cut off before it has had a turn."""
-    with broker("a crowd", hold="250ms") as process:
-        arm = Client("arm")
-        cameras = [Client() for _ in range(32)]
+    count = 12_800  # The answers beyond 10,000 fit in a socket, however slowly this script reads.
+    answer = {
+        "arm": f"seen {{}} p arm 5 0 0 0 {UNTURNED}",
+        "belt": "missing {} p belt 5 late belt arm",
+    }[frame]
+
+    with broker(f"a crowd of {camera_count}", hold="250ms") as process:
+        arms = [Client("arm") for _ in range(arm_count)]
+        cameras = [Client() for _ in range(camera_count)]
         for camera in cameras:
             camera.tell([f"move belt arm 0 0 0 0 {UNTURNED}"])
 
+        lines = f"see p {frame} 5 0 0 0 {UNTURNED}\n".encode() * (count // camera_count)
         process.send_signal(signal.SIGSTOP)  # It then finds all the cameras' lines at once.
         for camera in cameras:
-            camera.socket.sendall(f"see p arm 5 0 0 0 {UNTURNED}\n".encode() * 400)
+            camera.socket.sendall(lines)
         process.send_signal(signal.SIGCONT)
 
-        for number, words in enumerate(arm.read(12_800), 1):
-            assert words == f"seen {number} p arm 5 0 0 0 {UNTURNED}".split(), words
+        for arm in arms:
+            answers = [" ".join(words) for words in arm.read(count)]
+            assert "bye too_slow" not in answers, (camera_count, arm_count, frame)
+            assert sorted(answers) == sorted(answer.format(i + 1) for i in range(count))
 
 
 def half_close():
@@ -171,6 +181,7 @@ def every_limit():
 
 working_cell()
 burst()
-crowd()
+for shape in product([8, 16, 32, 64, 128], [1, 3], ["arm", "belt"]):
+    crowd(*shape)
 half_close()
 every_limit()
