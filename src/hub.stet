@@ -31,6 +31,7 @@ pub shared port Hub = Broker {
   close,
   unsubscribe,
   has_answers,
+  has_backlog,
   take_answers,
 }
 
@@ -253,6 +254,11 @@ spec fn Broker.leaves_others(self, before: Broker, id: SubscriberId) -> Bool {
 
 pub fn Broker.has_answers(self, id: SubscriberId) -> Bool {
   @subscribers.get(id) is some(subscriber) and not subscriber.outbox.is_empty()
+}
+
+// Whether a subscriber that still takes sightings has at least `size` answers to be sent.
+pub fn Broker.has_backlog(self, size: Int) -> Bool {
+  @subscribers.any((_, subscriber) => not subscriber.is_closed and subscriber.outbox.size >= size)
 }
 
 pub fn Broker.take_answers(edit self, id: SubscriberId) -> Batch {

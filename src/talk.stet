@@ -75,6 +75,10 @@ fn run_commands(edit connection: listener.Connection, edit subscription: Subscri
     command = protocol.parse_command(next_line(edit connection, subscription?.id))
     connection.send(run_command(command, edit subscription))
 
+    // Give the subscribers' connections a turn, or many publishers could fill an outbox between
+    // them before any of it was sent. This doesn't wait for anyone to read.
+    if command is :see(..) and Hub.has_backlog(answers_per_write) { _ = tasks.sleep(0s) }
+
     // An arm may only listen, and a camera may see nothing for hours. TCP keepalive drops the dead.
     connection.idle_timeout = forever
   }
