@@ -34,6 +34,10 @@ test "a pose is a finite position and a unit quaternion" {
   expect parse_command("move a b 0 {numbers}") fails :bad_pose
 }
 
+test "a quaternion may be just 1% short or long" {
+  expect parse_command("see a b 0 0 0 0 0 0 0 {each("0.99", "1.01")}") == :see("a", "b", sample(0))
+}
+
 test "a rotation that was rounded is made a unit quaternion again" {
   expect is_near(
     parse_sample("0", "0 0 0 0 0 0.71 0.71".words().list()).pose,
