@@ -38,6 +38,17 @@ test "a quaternion may be just 1% short or long" {
   expect parse_command("see a b 0 0 0 0 0 0 0 {each("0.99", "1.01")}") == :see("a", "b", sample(0))
 }
 
+type Hundredths = Int where -60 <= it <= 60
+
+test "a rotation is accepted just when its exact length is within 1% of 1" (axis: [Hundredths; 3]) {
+  for w in -110..=110 {
+    parts = [axis[0], axis[1], axis[2], w]
+    numbers = "0 0 0 " + parts.map(part => "{part}e-2").join(" ")
+    is_near_unit = 99 * 99 <= parts.sum(part => part * part) <= 101 * 101
+    expect (parse_pose(numbers.words().list()) is not none) == is_near_unit
+  }
+}
+
 test "a rotation that was rounded is made a unit quaternion again" {
   expect is_near(
     parse_sample("0", "0 0 0 0 0 0.71 0.71".words().list()).pose,
