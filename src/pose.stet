@@ -9,8 +9,9 @@ pub type Pose = space.Pose<F64>
 // With this limit, no sum along a path can overflow to infinity.
 const max_coordinate = 1e9
 
-// A rotation that was rounded to two decimal places is still within this of a unit quaternion.
-const max_rotation_error = 0.01
+// A rotation that was rounded to two decimal places is still within this of a unit quaternion. The
+// second term is for the rounding of floats, in which 1.01 - 1 is over 0.01.
+const max_rotation_error = 0.01 + 1e-12
 
 // Returns none unless the position is in range and the rotation is close to a unit quaternion.
 pub fn of(position: [F64; 3], rotation: [F64; 4]) -> Pose? {
