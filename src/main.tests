@@ -431,3 +431,17 @@ test "a subscriber that stalls in a line, or never reads again, is dropped after
     subscribe("extra")
   })
 }
+
+test "a client that takes over a minute to finish a line is dropped, though it's never silent" {
+  first_line = each("", "unlink arm\n", "subscribe arm\n")
+  with_server(() => {
+    _ = send("mumbler", first_line)
+    for pause in [25s, 25s, 15s] {
+      _ = see("camera", "arm 5")
+      expect not send("mumbler", "u").contains("bye")
+      wait(pause)
+    }
+
+    expect receive("mumbler") == "bye idle\n"
+  })
+}
