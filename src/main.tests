@@ -445,3 +445,14 @@ test "a client that takes over a minute to finish a line is dropped, though it's
     expect receive("mumbler") == "bye idle\n"
   })
 }
+
+test "each line has a minute of its own, even if the next one has always begun" {
+  first_line = each("unlink arm\n", "subscribe arm\n")
+  with_server(() => {
+    _ = send("arm", first_line + "unli")
+    for _ in 0..4 {
+      wait(50s)
+      expect send("arm", "nk arm\nunli") == "error no_link\n"
+    }
+  })
+}

@@ -11,6 +11,7 @@ const answers_per_write = 256
 
 pub const options: listener.Options = listener.Options {
   read_timeout: 60s,
+  request_read_timeout: 60s,
   shutdown_timeout: 4s,
   limits: tasks.Limits { cpu: :per_slice(10s), memory: 16 << 20 },  // A full outbox fits.
 }
