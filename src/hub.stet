@@ -103,6 +103,7 @@ fn wake(id: SubscriberId, subscriber: Subscriber) {
 // Adds a link's sample, and releases the sightings that were waiting for it, or that are now too
 // old for that link.
 pub fn Broker.add_sample(edit self, update: Update) -> Refusal? {
+  claim (result is none) == (old @tree).accepts(update)
   claim if result is none { has_taken(old @tree, update, @tree) } else { identical(self, old self) }
 
   old_start = @tree.oldest_time(update.child)

@@ -72,13 +72,9 @@ pub fn Tree.oldest_time(self, child: Name) -> Time? {
 
 // Adds a sample to the link from the child to the parent. The first one makes the link.
 pub fn Tree.add_sample(edit self, update: Update) -> Refusal? {
-  spec parent_and_above = (old self).lineage(update.parent)
-
-  // A new link is only refused if its child is the parent or above it, or if there's no room.
+  claim (result is none) == (old self).accepts(update)
   claim if not (old @links).has(update.child) {
-    (result == :forms_loop) == parent_and_above.has(update.child)
-      and (result is none)
-        == (not parent_and_above.has(update.child) and old @links.size < max_links)
+    (result == :forms_loop) == (old self).lineage(update.parent).has(update.child)
   }
 
   // No link is lost or changes its parent, and a refusal changes nothing.
@@ -86,14 +82,7 @@ pub fn Tree.add_sample(edit self, update: Update) -> Refusal? {
   claim if result is none { @links.get(update.child)?.parent == update.parent }
   claim if result is not none { identical(self, old self) }
 
-  // A link that exists takes any sample that fits it. The sample goes to that link, and no other.
-  claim if (old @links).get(update.child) is some(link) {
-    (result is none)
-      == (link.parent == update.parent
-        and link.history.motion == update.motion
-        and link.history.accepts(update.sample))
-  }
-
+  // The sample goes to its own link, and no other.
   claim if result is none { has_taken(old self, update, self) }
 
   Update { child, parent, motion, sample } = update
@@ -111,6 +100,18 @@ pub fn Tree.add_sample(edit self, update: Update) -> Refusal? {
   @heights = proof_only(@heights.lifted(lineage, @heights.of(child) + 1))
   @links[child] = Link { parent, history: History(motion, sample) }
   none
+}
+
+// A link that exists takes any sample that fits it. A new one is only refused if its child is the
+// parent or above it, or if there's no room.
+pub spec fn Tree.accepts(self, update: Update) -> Bool {
+  if @links.get(update.child) is some(link) {
+    link.parent == update.parent
+      and link.history.motion == update.motion
+      and link.history.accepts(update.sample)
+  } else {
+    not @lineage(update.parent).has(update.child) and @links.size < max_links
+  }
 }
 
 pub spec fn has_taken(before: Tree, update: Update, after: Tree) -> Bool {
