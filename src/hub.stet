@@ -63,6 +63,11 @@ pub type Broker {
     @keeps_subscribers(old self, _ => false)
   }
   claim every method except [add_sample, unlink] { identical(@tree, old @tree) }
+  claim every method { @hold == old @hold }
+  // An answer stays in the outbox until it's taken for sending, or its subscriber leaves.
+  claim every method except [take_answers, unsubscribe] {
+    every id, earlier in old @subscribers { earlier.outbox.size <= @outbox_of(id).size }
+  }
 
 spec fn Broker.keeps_subscribers(self, before: Broker, is_over: fn(Sighting) -> Bool) -> Bool {
   every id, earlier in before.subscribers {
@@ -242,7 +247,7 @@ pub fn Broker.close(edit self, id: SubscriberId) -> Bool {
 }
 
 pub fn Broker.unsubscribe(edit self, id: SubscriberId) {
-  claim @leaves_others(old self, id)
+  claim not @subscribers.has(id) and @leaves_others(old self, id)
 
   @subscribers.swap_remove(id)
 }
@@ -264,6 +269,10 @@ pub fn Broker.has_backlog(self, size: Int) -> Bool {
 
 pub fn Broker.take_answers(edit self, id: SubscriberId) -> Batch {
   claim identical(result.answers[..], (old self).outbox_of(id)) and @leaves_others(old self, id)
+
+  // No answer is taken twice, and the batch is the last just when no more can follow.
+  claim @outbox_of(id).is_empty()
+  claim result.is_last == (not @subscribers.has(id) or @subscribers[id].is_closed)
 
   edit subscriber = @subscribers.get(id) else return Batch { answers: [], is_last: true }
   subscriber.take_answers()
