@@ -87,6 +87,15 @@ fn run_commands(edit connection: listener.Connection, edit subscription: Subscri
 
 // Waits for the client's next line, and sends a subscriber its answers in the meantime.
 fn next_line(edit connection: listener.Connection, subscriber: SubscriberId?) -> List<u8> {
+  // Each batch that's taken is this subscriber's own, and is passed on for sending, once.
+  claim before Hub.take_answers(id) { subscriber == id }
+  claim send_answers.calls.size == Hub.take_answers.calls.size
+  claim before send_answers(_, answers) {
+    send_answers.calls.size + 1 == Hub.take_answers.calls.size
+      and last Hub.take_answers returned batch
+      and identical(answers, batch.answers)
+  }
+
   connection.mark_idle()  // A shutdown doesn't wait for a connection that is between requests.
   id = subscriber else return connection.read_line(max_line_size)
   loop {
