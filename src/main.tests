@@ -456,3 +456,40 @@ test "each line has a minute of its own, even if the next one has always begun" 
     }
   })
 }
+
+// No test waits out this hold, so an answer that arrives wasn't held until its deadline.
+fn with_long_hold(scenario: fn()) {
+  scenarios.run(main, settings: ["--listen", "127.0.0.1:8090", "--hold", "10m"], scenario)
+}
+
+test "a sighting from an arm's outage gets a notice, and the link works again afterward" {
+  with_long_hold(() => {
+    subscribe("gripper")
+    expect move("robot", "gripper floor 1000000") == "ok\n"
+    expect see("camera", "floor 1500000", 1) == "ok 1\n"
+    expect receive("gripper") == ""
+
+    expect move("robot", "gripper floor 2000000") == "ok\n"
+    expect receive("gripper") == "missing 1 part floor 1500000 gap gripper floor\n"
+
+    expect send("robot", "move gripper floor 2004000 0.5 0 0 0 0 0 1\n") == "ok\n"
+    expect see("camera", "floor 2002000", 1) == "ok 2\n"
+    expect receive("gripper") == "seen 2 part floor 2002000 0.75 0 0 0 0 0 1\n"
+  })
+}
+
+test "after a far-future sample, sightings get a notice until the link is unlinked" {
+  with_long_hold(() => {
+    subscribe("floor")
+    expect move("belt", "belt floor 1000000") == "ok\n"
+    expect send("belt", "move belt floor 9000000000000000 0.01 0 0 0 0 0 1\n") == "ok\n"
+    real_sample = "move belt floor 2000000 0.5 0 0 0 0 0 1\n"
+    expect send("belt", real_sample) == "error out_of_order\n"
+    expect see("belt", "belt 2000000") == "ok 1\n"
+    expect receive("floor") == "missing 1 part belt 2000000 gap belt floor\n"
+
+    expect send("belt", "unlink belt\n{real_sample}") == "ok\nok\n"
+    expect see("belt", "belt 2000000") == "ok 2\n"
+    expect receive("floor") == "seen 2 part belt 2000000 0.5 0 0 0 0 0 1\n"
+  })
+}
