@@ -1,12 +1,12 @@
 // Converts a pose from one frame's coordinates into another's, or says which link is missing.
 part proofs/outcomes
 
-import ./history { Gap, Sample, Time }
+import ./history { Lack, Sample, Time }
 import ./pose { Pose }
 import ./tree { Name, Tree, Update, has_taken, never_descends }
 
 pub type Missing =
-  | no_sample(child: Name, parent: Name, gap: Gap)
+  | no_sample(child: Name, parent: Name, lack: Lack)
   | unlinked(from_root: Name, to_root: Name)  // The two frames are in separate trees.
 
 // Samples only come in order, so waiting can't help a sighting that's older than a link's samples.
@@ -86,11 +86,11 @@ spec fn is_complete(tree: Tree, path: Path, time: Time) -> Bool {
 
 spec fn is_covered(tree: Tree, chain: [Name], time: Time) -> Bool {
   every i in 0..chain.size - 1 {
-    tree.links.has(chain[i]) and tree.links[chain[i]].history.gap_at(time) is none
+    tree.links.has(chain[i]) and tree.links[chain[i]].history.lack_at(time) is none
   }
 }
 
-// A notice names two different roots that the path ends at, or a link on it that has that gap. One
+// A notice names two different roots that the path ends at, or a link on it that has that lack. One
 // that's too old comes ahead of one that's late, and then the sighting's side ahead of the
 // viewer's.
 spec fn is_missing_from(tree: Tree, path: Path, time: Time, missing: Missing) -> Bool {
@@ -100,29 +100,29 @@ spec fn is_missing_from(tree: Tree, path: Path, time: Time, missing: Missing) ->
       and from_root != to_root
       and not tree.links.has(from_root)
       and not tree.links.has(to_root)
-    :no_sample(child, parent, gap) => path.from.last() == path.to.last()
+    :no_sample(child, parent, lack) => path.from.last() == path.to.last()
       and tree.links.get(child)?.parent == parent
-      and (gap is :too_old
+      and (lack is :too_old
         or (is_free_of(tree, path.from, time, :too_old)
           and is_free_of(tree, path.to, time, :too_old)))
-      and (is_first_with(tree, path.from, time, gap, child)
-        or (is_free_of(tree, path.from, time, gap)
-          and is_first_with(tree, path.to, time, gap, child)))
+      and (is_first_with(tree, path.from, time, lack, child)
+        or (is_free_of(tree, path.from, time, lack)
+          and is_first_with(tree, path.to, time, lack, child)))
   }
 }
 
-spec fn has_gap(tree: Tree, child: Name, time: Time, gap: Gap) -> Bool {
-  tree.links.has(child) and tree.links[child].history.gap_at(time) == gap
+spec fn has_lack(tree: Tree, child: Name, time: Time, lack: Lack) -> Bool {
+  tree.links.has(child) and tree.links[child].history.lack_at(time) == lack
 }
 
-spec fn is_free_of(tree: Tree, chain: [Name], time: Time, gap: Gap) -> Bool {
-  every i in 0..chain.size - 1 { not has_gap(tree, chain[i], time, gap) }
+spec fn is_free_of(tree: Tree, chain: [Name], time: Time, lack: Lack) -> Bool {
+  every i in 0..chain.size - 1 { not has_lack(tree, chain[i], time, lack) }
 }
 
-// Going up the chain, the child's link is the first that has the gap.
-spec fn is_first_with(tree: Tree, chain: [Name], time: Time, gap: Gap, child: Name) -> Bool {
-  has_gap(tree, child, time, gap) and any at in 0..chain.size - 1 {
-    chain[at] == child and every i in 0..at { not has_gap(tree, chain[i], time, gap) }
+// Going up the chain, the child's link is the first that has the lack.
+spec fn is_first_with(tree: Tree, chain: [Name], time: Time, lack: Lack, child: Name) -> Bool {
+  has_lack(tree, child, time, lack) and any at in 0..chain.size - 1 {
+    chain[at] == child and every i in 0..at { not has_lack(tree, chain[i], time, lack) }
   }
 }
 
@@ -167,25 +167,25 @@ fn missing_link(tree: Tree, path: Path, time: Time) -> Missing? {
   claim if result is some(missing) { is_missing_from(tree, path, time, missing) }
 
   if top(path.from) != top(path.to) { return :unlinked(top(path.from), top(path.to)) }
-  first_with_gap(tree, path.from, time, :too_old)
-    else first_with_gap(tree, path.to, time, :too_old)
-    else first_with_gap(tree, path.from, time, :late)
-    else first_with_gap(tree, path.to, time, :late)
+  first_with_lack(tree, path.from, time, :too_old)
+    else first_with_lack(tree, path.to, time, :too_old)
+    else first_with_lack(tree, path.from, time, :late)
+    else first_with_lack(tree, path.to, time, :late)
 }
 
-fn first_with_gap(tree: Tree, chain: [Name], time: Time, gap: Gap) -> Missing? {
+fn first_with_lack(tree: Tree, chain: [Name], time: Time, lack: Lack) -> Missing? {
   proved require tree.is_chain(chain)
-  claim (result is none) == is_free_of(tree, chain, time, gap)
+  claim (result is none) == is_free_of(tree, chain, time, lack)
   claim if result is some(missing) {
-    missing is :no_sample(child, parent, named_gap)
-      and named_gap == gap
+    missing is :no_sample(child, parent, named_lack)
+      and named_lack == lack
       and tree.links.get(child)?.parent == parent
-      and is_first_with(tree, chain, time, gap, child)
+      and is_first_with(tree, chain, time, lack, child)
   }
 
   for i in 0..chain.size - 1 {
-    if tree.links[chain[i]].history.gap_at(time) == gap {
-      return :no_sample(chain[i], chain[i + 1], gap)
+    if tree.links[chain[i]].history.lack_at(time) == lack {
+      return :no_sample(chain[i], chain[i + 1], lack)
     }
   }
 

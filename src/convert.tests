@@ -57,8 +57,8 @@ test "a link that's too old is named ahead of one that's late" {
   expect convert(tree, sample(20), from, to) == :missing(:no_sample("b", "floor", :too_old))
 }
 
-test "of several links with the same gap, the first up from the sighting, then the viewer, is named" {
-  (gap, time) = each((Gap.too_old, 5), (Gap.late, 15))
+test "of several links with the same lack, the first up from the sighting, then the viewer, is named" {
+  (lack, time) = each((Lack.too_old, 5), (Lack.late, 15))
   links = [("hand", "arm"), ("arm", "floor"), ("lens", "mast"), ("mast", "floor")]
   covering = each(0..4)  // This many of the links, from the first, do cover the time.
   var samples = List<(Name, Name, Sample)>()
@@ -68,7 +68,7 @@ test "of several links with the same gap, the first up from the sighting, then t
 
   (child, parent) = links[covering]
   expect convert(tree_of(samples), sample(time), "hand", "lens")
-    == :missing(:no_sample(child, parent, gap))
+    == :missing(:no_sample(child, parent, lack))
 }
 
 test "frames in separate trees name their roots" {

@@ -23,7 +23,7 @@ spec fn is_in_order(samples: [Sample]) -> Bool {
 }
 
 // Why a link has no pose at some time: its samples end before that time, or begin after it.
-pub type Gap = late | too_old
+pub type Lack = late | too_old
 
 pub fn History.new(motion: Motion, first: Sample) -> History {
   claim result.motion == motion and identical(result.samples.items(), [first])
@@ -68,7 +68,7 @@ pub spec fn is_extended(before: History, sample: Sample, after: History) -> Bool
 }
 
 // Returns none if the samples cover the time.
-pub fn History.gap_at(self, time: Time) -> Gap? {
+pub fn History.lack_at(self, time: Time) -> Lack? {
   claim (result == :too_old) == every sample in @samples.items() { time < sample.time }
   claim (result == :late)
     == (@motion is :moving and every sample in @samples.items() { sample.time < time })
@@ -79,7 +79,7 @@ pub fn History.gap_at(self, time: Time) -> Gap? {
 }
 
 pub fn History.pose_at(self, time: Time) -> Pose {
-  proved require @gap_at(time) is none
+  proved require @lack_at(time) is none
 
   // It's a sample's own pose, unless a moving link is between two neighboring samples.
   claim every from in @samples.items() {

@@ -18,14 +18,14 @@ test "a pose is interpolated between the two samples around its time" {
 
 test "there's no pose even a microsecond outside the samples" {
   history = history_of([sample(100), sample(200)])
-  expect history.gap_at(99) == :too_old
-  expect history.gap_at(each(100, 150, 200)) is none
-  expect history.gap_at(201) == :late
+  expect history.lack_at(99) == :too_old
+  expect history.lack_at(each(100, 150, 200)) is none
+  expect history.lack_at(201) == :late
 }
 
 test "a fixed link keeps each pose from its time until the next" {
   history = history_of([sample(100, 1.0), sample(200, 2.0)], :fixed)
-  expect history.gap_at(99) == :too_old
+  expect history.lack_at(99) == :too_old
   expect history.pose_at(each(100, 199)) == placed(1.0, 0.0)
   expect history.pose_at(each(200, Int.max_value())) == placed(2.0, 0.0)
 }
@@ -59,7 +59,7 @@ test "a sample that's out of order is refused, unless it repeats the latest" {
 
 test "the latest 4096 samples are kept" {
   history = history_of(List.filled_by(5000, i => sample(2 * i, F64(2 * i))))
-  expect history.gap_at(2 * 904 - 1) == :too_old
+  expect history.lack_at(2 * 904 - 1) == :too_old
   for time in 2 * 904..=2 * 4999 {
     expect is_near(history.pose_at(time), placed(F64(time), 0.0))
   }

@@ -122,12 +122,12 @@ fn Cell.placement(self, child: Str, time: Int) -> Placement? {
 pub fn Cell.notice(self, from: Str, to: Str, time: Int) -> Text? {
   hops = @path(from, to) else return "unlinked {@root(from)} {@root(to)}"
   climbs = hops.filter(hop => hop.is_upward) + hops.filter(hop => not hop.is_upward).reversed()
-  gaps = climbs.filter(hop => @placement(hop.child, time) is none).map(hop => {
+  lacks = climbs.filter(hop => @placement(hop.child, time) is none).map(hop => {
     has_earlier = @reports.any(it => it.child == hop.child and it.time < time)
     "{if has_earlier { "late" } else { "too_old" }} {hop.child} {hop.parent}"
   })
 
-  gaps.first_where(it => it.starts_with("too_old")) else gaps.first()
+  lacks.first_where(it => it.starts_with("too_old")) else lacks.first()
 }
 
 pub fn Cell.carry(self, point: Point, from: Str, to: Str, time: Int) -> Point {

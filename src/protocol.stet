@@ -80,7 +80,7 @@ pub fn answer_line(answer: Answer) -> Text {
 
 fn missing_words(missing: Missing) -> Text {
   match missing {
-    :no_sample(child, parent, gap) => "{gap.name} {child} {parent}"
+    :no_sample(child, parent, lack) => "{lack.name} {child} {parent}"
     :unlinked(from_root, to_root) => "unlinked {from_root} {to_root}"
   }
 }

@@ -88,14 +88,14 @@ pub proof fn stays_missing(
   }
 
   prove every frame: Name {
-    has_gap(after, frame, seen.time, :too_old) == has_gap(before, frame, seen.time, :too_old)
+    has_lack(after, frame, seen.time, :too_old) == has_lack(before, frame, seen.time, :too_old)
   }
 
   prove every frame: Name {
-    if has_gap(after, frame, seen.time, :late) { has_gap(before, frame, seen.time, :late) }
+    if has_lack(after, frame, seen.time, :late) { has_lack(before, frame, seen.time, :late) }
   }
 
-  prove if missing is :no_sample(child, _, gap) { has_gap(after, child, seen.time, gap) }
+  prove if missing is :no_sample(child, _, lack) { has_lack(after, child, seen.time, lack) }
   prove every path: Path {
     if is_path(before, path, from, to) { is_path(after, path, from, to) }
   }
