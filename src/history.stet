@@ -12,7 +12,11 @@ pub data Sample { time: Time, pose: Pose }
 // as a camera's mount does until it's calibrated again.
 pub type Motion = moving | fixed
 
-pub type History { pub readonly motion: Motion, pub readonly samples: Deque<Sample> }
+pub type History {
+  pub readonly motion: Motion,
+  pub readonly max_gap: Duration,  // how far apart two samples may be, and still be blended
+  pub readonly samples: Deque<Sample>,
+}
   claim 1 <= @samples.size <= max_samples
   claim is_in_order(@samples.items())
 
@@ -25,10 +29,11 @@ spec fn is_in_order(samples: [Sample]) -> Bool {
 // Why a link has no pose at some time: its samples end before that time, or begin after it.
 pub type Lack = late | too_old
 
-pub fn History.new(motion: Motion, first: Sample) -> History {
-  claim result.motion == motion and identical(result.samples.items(), [first])
+pub fn History.new(motion: Motion, max_gap: Duration, first: Sample) -> History {
+  claim result.motion == motion and result.max_gap == max_gap
+  claim identical(result.samples.items(), [first])
 
-  History { motion, samples: Deque.of([first]) }
+  History { motion, max_gap, samples: Deque.of([first]) }
 }
 
 pub fn History.oldest(self) -> Sample { @samples[0] }
@@ -64,6 +69,7 @@ pub spec fn is_extended(before: History, sample: Sample, after: History) -> Bool
   if sample.time <= before.latest().time { return identical(after, before) }
   dropped = if before.samples.size == max_samples { 1 } else { 0 }
   after.motion == before.motion
+    and after.max_gap == before.max_gap
     and identical(after.samples.items(), before.samples.items()[dropped..] + [sample])
 }
 

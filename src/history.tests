@@ -1,7 +1,7 @@
 import ./helpers { is_near, placed, sample }
 
 fn history_of(samples: [Sample], motion: Motion = :moving) -> History {
-  var history = History(motion, samples[0])
+  var history = History(motion, 100ms, samples[0])
   for next in samples[1..] { expect history.add(next) }
 
   history

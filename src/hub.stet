@@ -63,7 +63,7 @@ pub type Broker {
     @keeps_subscribers(old self, _ => false)
   }
   claim every method except [add_sample, unlink] { identical(@tree, old @tree) }
-  claim every method { @hold == old @hold }
+  claim every method { @hold == old @hold and @tree.max_gap == old @tree.max_gap }
   // An answer stays in the outbox until it's taken for sending, or its subscriber leaves.
   claim every method except [take_answers, unsubscribe] {
     every id, earlier in old @subscribers { earlier.outbox.size <= @outbox_of(id).size }
@@ -96,7 +96,11 @@ pub proof fn owes_one_answer(broker: Broker, id: SubscriberId, number: Int) {
     == if owed.accepted.has(number) { 1 } else { 0 }
 }
 
-pub fn new(hold: Duration) -> Broker { Broker { hold, tree: Tree() } }
+pub fn new(hold: Duration, max_gap: Duration) -> Broker {
+  claim result.hold == hold and result.tree.max_gap == max_gap
+
+  Broker { hold, tree: Tree(max_gap) }
+}
 
 // This is woken when the subscriber has something to be sent.
 pub fn wake_key(id: SubscriberId) -> tasks.Notify { answers_added.derive(id) }

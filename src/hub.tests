@@ -36,7 +36,7 @@ type Step =
 data Debt { viewer: Frame, number: Int, frame: Frame, time: Int, place: Place, deadline_ms: Int }
 
 type Run {
-  broker: Broker = new(Duration.from_ms(hold_ms)),
+  broker: Broker = new(Duration.from_ms(hold_ms), 100ms),
   cell: Cell = Cell {},
   viewers: Map<Frame, SubscriberId> = Map(),
   debts: List<Debt> = [],
@@ -187,7 +187,7 @@ fn Broker.take_lines(edit self, id: SubscriberId) -> Text {
 
 // The model keeps every sample, so it never meets this.
 test "a held sighting gets its notice as soon as a link on its path forgets its time" {
-  var broker = new(1s)
+  var broker = new(1s, 100ms)
   id = broker.subscribe("arm") else panic("no room")
   broker.move("arm", 0)
   for time in 0..4096 {

@@ -1,4 +1,4 @@
-// viewpoint --listen HOST:PORT [--hold DURATION]
+// viewpoint --listen HOST:PORT [--hold DURATION] [--max-gap DURATION]
 //
 // A broker for a robot cell. It converts each published position into every subscriber's own
 // coordinates, as the moving parts stood at that instant. README.md has the protocol.
@@ -11,14 +11,15 @@ import ./hub { Hub }
 import ./talk
 
 data Options is cli.Cli {
-  listen: net.Address,     // where devices connect
-  hold: Duration = 250ms,  // how long a sighting may wait for a link's next sample
+  listen: net.Address,        // where devices connect
+  hold: Duration = 250ms,     // how long a sighting may wait for a link's next sample
+  max_gap: Duration = 100ms,  // how far apart a moving link's samples may be
 }
 
 // The exit code is 2 for a bad option, and 1 for any other failure.
 fn main() {
-  Options { listen: address, hold } = cli.read<Options>("viewpoint")
-  with Hub = hub.new(hold) {
+  Options { listen: address, hold, max_gap } = cli.read<Options>("viewpoint")
+  with Hub = hub.new(hold, max_gap) {
     has_listened = listener.serve(
       address.host,
       address.port,

@@ -17,11 +17,13 @@ pub type Link { pub readonly parent: Name, pub readonly history: History }
 // A link is kept under its child's name, so a frame can't have two parents. Any name is a frame,
 // and one that has no link is the root of its tree.
 pub type Tree {
+  pub readonly max_gap: Duration,
   pub readonly links: Map<Name, Link> = Map(),
   heights: ProofOnly<Heights> = proof_only(Heights {}),
 }
   // A parent is always higher than its child, which leaves no way to form a loop.
   claim every child, link in @links { @heights.of(child) < @heights.of(link.parent) }
+  claim every _, link in @links { link.history.max_gap == @max_gap }
 
 // What a device says about one link.
 pub data Update { child: Name, parent: Name, motion: Motion, sample: Sample }
@@ -33,7 +35,7 @@ pub type Refusal =
   | out_of_order
   | too_many_links
 
-pub fn Tree.new() -> Tree { Tree {} }
+pub fn Tree.new(max_gap: Duration) -> Tree { Tree { max_gap } }
 
 // Each frame but the last is a child of the next one.
 pub spec fn Tree.is_chain(self, frames: [Name]) -> Bool {
@@ -98,7 +100,7 @@ pub fn Tree.add_sample(edit self, update: Update) -> Refusal? {
 
   // Lifting the parent and all above it makes room for the child below.
   @heights = proof_only(@heights.lifted(lineage, @heights.of(child) + 1))
-  @links[child] = Link { parent, history: History(motion, sample) }
+  @links[child] = Link { parent, history: History(motion, @max_gap, sample) }
   none
 }
 
@@ -127,7 +129,7 @@ pub spec fn has_taken(before: Tree, update: Update, after: Tree) -> Bool {
 }
 
 pub spec fn differs_only_at(before: Tree, after: Tree, child: Name) -> Bool {
-  every other: Name {
+  after.max_gap == before.max_gap and every other: Name {
     other == child or identical(after.links.get(other), before.links.get(other))
   }
 }

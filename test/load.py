@@ -1,5 +1,5 @@
 #!/usr/bin/env python3
-"""Runs the built broker on real sockets: a working cell, bursts, a half-close and every limit."""
+"""Runs the built broker on real sockets: bad options, a cell, bursts, a half-close, every limit."""
 import math
 import os
 import signal
@@ -50,6 +50,13 @@ class Client:
     def tell(self, lines):
         for reply in self.ask(lines):
             assert reply[0] == "ok", reply
+
+
+def bad_options():
+    for value in ["-1s", "soon"]:
+        command = [os.environ["PROGRAM"], "--listen", f"127.0.0.1:{PORT}", "--max-gap", value]
+        ended = subprocess.run(command, capture_output=True, timeout=10)
+        assert ended.returncode == 2 and b"--max-gap has to be a length" in ended.stderr, ended
 
 
 def working_cell():
@@ -179,6 +186,7 @@ def every_limit():
             assert subscriber.read(512) == expected
 
 
+bad_options()
 working_cell()
 burst()
 for shape in product([8, 16, 32, 64, 128], [1, 3], ["arm", "belt"]):
