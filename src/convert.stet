@@ -53,6 +53,22 @@ pub proof fn has_one_outcome(
   paths_agree(tree, from, to)
 }
 
+// No position is made up. Each moving link that a pose is carried over was measured at its time.
+pub proof fn is_never_made_up(tree: Tree, seen: Sample, from: Name, to: Name, pose: Pose) {
+  require is_outcome(tree, seen, from, to, :converted(pose))
+  claim any path: Path {
+    is_path(tree, path, from, to) and every child, link in tree.links {
+      if path.crosses(child) and link.history.motion is :moving {
+        link.history.was_measured_at(seen.time)
+      }
+    }
+  }
+}
+
+spec fn Path.crosses(self, child: Name) -> Bool {
+  (any i in 0..@from.size - 1 { @from[i] == child }) or any i in 0..@to.size - 1 { @to[i] == child }
+}
+
 spec fn is_outcome_along(tree: Tree, path: Path, seen: Sample, outcome: Outcome) -> Bool {
   match outcome {
     :converted(pose) =>

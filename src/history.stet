@@ -84,6 +84,16 @@ pub fn History.lack_at(self, time: Time) -> Lack? {
   none
 }
 
+// The device gave this link's pose at that very time, or on both sides of it within the longest
+// gap.
+pub spec fn History.was_measured_at(self, time: Time) -> Bool {
+  any from in @samples.items() {
+    from.time == time or any to in @samples.items() {
+      from.time < time < to.time and to.time - from.time <= @max_gap.micros()
+    }
+  }
+}
+
 pub fn History.pose_at(self, time: Time) -> Pose {
   proved require @lack_at(time) is none
 

@@ -36,8 +36,8 @@ type Step =
 data Debt { viewer: Frame, number: Int, frame: Frame, time: Int, place: Place, deadline_ms: Int }
 
 type Run {
-  broker: Broker = new(Duration.from_ms(hold_ms), 100ms),
-  cell: Cell = Cell {},
+  broker: Broker,
+  cell: Cell,
   viewers: Map<Frame, SubscriberId> = Map(),
   debts: List<Debt> = [],
   sighting_count: Int = 0,
@@ -112,7 +112,7 @@ fn Run.notice(self, debt: Debt) -> Text? {
 
 fn Run.is_due(self, debt: Debt) -> Bool {
   notice = @notice(debt) else return true
-  notice.starts_with("too_old") or debt.deadline_ms <= @now_ms
+  notice.starts_with("too_old") or notice.starts_with("gap") or debt.deadline_ms <= @now_ms
 }
 
 fn Run.check_answer(self, debt: Debt, answer: Answer) {
@@ -146,8 +146,14 @@ fn Run.check(edit self) {
     == @debts.map(it => it.deadline_ms).min()
 }
 
-fn run(steps: [Step]) {
-  var state = Run { start: Clock.monotonic() }
+// By default, no step can leave a gap.
+fn run(steps: [Step], max_gap: Tick = 8) {
+  var state = Run {
+    broker: new(Duration.from_ms(hold_ms), max_gap * 1us),
+    cell: Cell { max_gap },
+    start: Clock.monotonic(),
+  }
+
   for step in Frame.all.map(frame => Step.subscribe(frame)) + steps + [:wait(8)] {
     state.step(step)
     state.check()
@@ -158,15 +164,43 @@ fn run(steps: [Step]) {
 
 test "the broker agrees with the model" (steps: List<Step>) { run(steps) }
 
-// Random links seldom make a long path, so this starts with two arms of two joints each.
+test "the broker agrees with the model, whatever the longest gap" (
+  max_gap: Tick,
+  steps: List<Step>,
+) {
+  run(steps, max_gap)
+}
+
+// Random links seldom make a long path, so some tests start with two arms of two joints each.
+const joints: [(Frame, Frame); 4] = [(:b, :a), (:c, :b), (:d, :a), (:e, :d)]
+
 test "the broker agrees with the model in a linked cell" (places: [Place; 8], steps: List<Step>) {
-  links: [(Frame, Frame); 4] = [(:b, :a), (:c, :b), (:d, :a), (:e, :d)]
   var setup = List<Step>()
-  for i, (child, parent) in links {
+  for i, (child, parent) in joints {
     setup.extend([:link(child, parent, false, 1, places[i]), :advance(child, 4, places[i + 4])])
   }
 
   run(setup + steps)
+}
+
+// Each sample here meets a sighting of every frame at every time, whether it's held or comes later.
+test "gaps open in a linked cell as they do in the model" (
+  max_gap: Tick,
+  starts: [Tick; 4],
+  samples: [(Frame, Tick); 8],
+  place: Place,
+) {
+  var setup = List<Step>(), sightings = List<Step>()
+  for i, (child, parent) in joints {
+    setup.push(:link(child, parent, false, starts[i] / 2, place))
+  }
+
+  for frame in Frame.all {
+    for time in 0..=8 { sightings.push(:see(frame, time, place)) }
+  }
+
+  advances = samples.map(((child, ticks)) => Step.advance(child, ticks, place))
+  run(setup + sightings + advances + sightings, max_gap)
 }
 
 // Random steps seldom give both samples of a link a turn, and then look between them.

@@ -10,7 +10,7 @@ const unturned: [Point; 3] = [[1.0, 0.0, 0.0], [0.0, 1.0, 0.0], [0.0, 0.0, 1.0]]
 pub data Report { child: Text, parent: Text, is_fixed: Bool, time: Int, placement: Placement }
 
 // Every accepted report of every link, in the order that they came.
-pub data Cell { reports: List<Report> = [] }
+pub data Cell { max_gap: Int, reports: List<Report> = [] }
 
 // A link on a path, and whether it's crossed from the child to the parent.
 data Hop { child: Text, parent: Text, is_upward: Bool }
@@ -114,6 +114,7 @@ fn Cell.placement(self, child: Str, time: Int) -> Placement? {
   before = try @reports.last_where(it => it.child == child and it.time <= time)
   if before.is_fixed or before.time == time { return before.placement }
   after = try @reports.first_where(it => it.child == child and it.time > time)
+  if after.time - before.time > @max_gap { return none }
   share = F64(time - before.time) / F64(after.time - before.time)
   before.placement.toward(after.placement, share)
 }
@@ -124,10 +125,14 @@ pub fn Cell.notice(self, from: Str, to: Str, time: Int) -> Text? {
   climbs = hops.filter(hop => hop.is_upward) + hops.filter(hop => not hop.is_upward).reversed()
   lacks = climbs.filter(hop => @placement(hop.child, time) is none).map(hop => {
     has_earlier = @reports.any(it => it.child == hop.child and it.time < time)
-    "{if has_earlier { "late" } else { "too_old" }} {hop.child} {hop.parent}"
+    has_later = @reports.any(it => it.child == hop.child and it.time > time)
+    kind = if not has_earlier { "too_old" } else if has_later { "gap" } else { "late" }
+    "{kind} {hop.child} {hop.parent}"
   })
 
-  lacks.first_where(it => it.starts_with("too_old")) else lacks.first()
+  lacks.first_where(it => it.starts_with("too_old"))
+    else lacks.first_where(it => it.starts_with("gap"))
+    else lacks.first()
 }
 
 pub fn Cell.carry(self, point: Point, from: Str, to: Str, time: Int) -> Point {
