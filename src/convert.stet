@@ -9,8 +9,8 @@ pub type Missing =
   | no_sample(child: Name, parent: Name, lack: Lack)
   | unlinked(from_root: Name, to_root: Name)  // The two frames are in separate trees.
 
-// Samples only come in order, so waiting can't help a sighting that's older than a link's samples.
-pub fn Missing.may_arrive(self) -> Bool { self is not :no_sample(_, _, :too_old) }
+// Samples only come in order, so waiting can't help a sighting that's older than a link's latest.
+pub fn Missing.may_arrive(self) -> Bool { self is not :no_sample(_, _, :too_old | :gap) }
 
 pub type Outcome = converted(Pose) | missing(Missing)
 
@@ -107,8 +107,8 @@ spec fn is_covered(tree: Tree, chain: [Name], time: Time) -> Bool {
 }
 
 // A notice names two different roots that the path ends at, or a link on it that has that lack. One
-// that's too old comes ahead of one that's late, and then the sighting's side ahead of the
-// viewer's.
+// that's too old comes first, then a gap, then one that's late, and within each kind the sighting's
+// side comes ahead of the viewer's.
 spec fn is_missing_from(tree: Tree, path: Path, time: Time, missing: Missing) -> Bool {
   match missing {
     :unlinked(from_root, to_root) => path.from.last() == from_root
@@ -121,6 +121,8 @@ spec fn is_missing_from(tree: Tree, path: Path, time: Time, missing: Missing) ->
       and (lack is :too_old
         or (is_free_of(tree, path.from, time, :too_old)
           and is_free_of(tree, path.to, time, :too_old)))
+      and (lack is not :late
+        or (is_free_of(tree, path.from, time, :gap) and is_free_of(tree, path.to, time, :gap)))
       and (is_first_with(tree, path.from, time, lack, child)
         or (is_free_of(tree, path.from, time, lack)
           and is_first_with(tree, path.to, time, lack, child)))
@@ -175,7 +177,8 @@ spec fn shares_last_link(up: [Name], down: [Name]) -> Bool {
   up.size > 1 and down.size > 1 and up[up.size - 2] == down[down.size - 2]
 }
 
-// A link that's too old is named ahead of one that's late, since waiting can't help then.
+// A link that's too old or has a gap is named ahead of one that's late, since waiting can't help
+// then.
 fn missing_link(tree: Tree, path: Path, time: Time) -> Missing? {
   proved require tree.is_chain(path.from) and tree.is_chain(path.to)
   proved require ends_together_or_at_roots(tree, path.from, path.to)
@@ -185,6 +188,8 @@ fn missing_link(tree: Tree, path: Path, time: Time) -> Missing? {
   if top(path.from) != top(path.to) { return :unlinked(top(path.from), top(path.to)) }
   first_with_lack(tree, path.from, time, :too_old)
     else first_with_lack(tree, path.to, time, :too_old)
+    else first_with_lack(tree, path.from, time, :gap)
+    else first_with_lack(tree, path.to, time, :gap)
     else first_with_lack(tree, path.from, time, :late)
     else first_with_lack(tree, path.to, time, :late)
 }

@@ -26,8 +26,11 @@ spec fn is_in_order(samples: [Sample]) -> Bool {
   }
 }
 
-// Why a link has no pose at some time: its samples end before that time, or begin after it.
-pub type Lack = late | too_old
+// Why a link has no pose at some time.
+pub type Lack =
+  | too_old  // Its samples begin after that time.
+  | gap      // The two around it are too far apart.
+  | late     // They end before it.
 
 pub fn History.new(motion: Motion, max_gap: Duration, first: Sample) -> History {
   claim result.motion == motion and result.max_gap == max_gap
@@ -76,12 +79,27 @@ pub spec fn is_extended(before: History, sample: Sample, after: History) -> Bool
 // Returns none if the samples cover the time.
 pub fn History.lack_at(self, time: Time) -> Lack? {
   claim (result == :too_old) == every sample in @samples.items() { time < sample.time }
+  claim (result == :gap) == @has_gap_at(time)
   claim (result == :late)
     == (@motion is :moving and every sample in @samples.items() { sample.time < time })
+  claim if result is none and @motion is :moving { @was_measured_at(time) }
 
   if time < @oldest().time { return :too_old }
-  if @motion is :moving and time > @latest().time { return :late }
-  none
+  if @motion is :fixed { return none }
+  if time > @latest().time { return :late }
+  index = @last_index_by(time)
+  if @samples[index].time == time { return none }
+  if is_gap(@samples[index].time, @samples[index + 1].time, @max_gap) { :gap } else { none }
+}
+
+pub fn is_gap(from: Time, to: Time, max_gap: Duration) -> Bool { to - from > max_gap.micros() }
+
+// The time is strictly between two neighboring samples that are more than the longest gap apart.
+pub spec fn History.has_gap_at(self, time: Time) -> Bool {
+  @motion is :moving and any i in 1..@samples.size {
+    (from, to) = (@samples[i - 1], @samples[i])
+    from.time < time < to.time and to.time - from.time > @max_gap.micros()
+  }
 }
 
 // The device gave this link's pose at that very time, or on both sides of it within the longest

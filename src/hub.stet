@@ -110,28 +110,37 @@ fn wake(id: SubscriberId, subscriber: Subscriber) {
 }
 
 // Adds a link's sample, and releases the sightings that were waiting for it, or that are now too
-// old for that link.
+// old for that link or in a gap of it.
 pub fn Broker.add_sample(edit self, update: Update) -> Refusal? {
   claim (result is none) == (old @tree).accepts(update)
   claim if result is none { has_taken(old @tree, update, @tree) } else { identical(self, old self) }
 
   old_start = @tree.oldest_time(update.child)
+  gap_start = @tree.gap_start(update)
   if @tree.add_sample(update) is some(refusal) { return refusal }
   start = @tree.oldest_time(update.child)
   proof others_stay_true(old @tree, update, @tree)
   for id, edit subscriber in @subscribers {
-    subscriber.retry(@tree, held => is_affected(held, update, old_start, start))
+    subscriber.retry(@tree, held => is_affected(held, update, old_start, start, gap_start))
     wake(id, subscriber)
   }
 
   none
 }
 
-// The link's samples began at `old_start` before the update, and begin at `start` after it.
-fn is_affected(held: Held, update: Update, old_start: Time?, start: Time?) -> Bool {
+// The link's samples began at `old_start` before the update, and begin at `start` after it. If the
+// update ends a gap, that began at `gap_start`.
+fn is_affected(
+  held: Held,
+  update: Update,
+  old_start: Time?,
+  start: Time?,
+  gap_start: Time?,
+) -> Bool {
   (some(from), some(to)) = (old_start, start) else return true  // A new link may join two trees.
   time = held.sighting.sample.time
-  from <= time < to or was_waiting_for(held, update)
+  is_in_gap = gap_start is some(last) and last < time < update.sample.time
+  from <= time < to or is_in_gap or was_waiting_for(held, update)
 }
 
 fn was_waiting_for(held: Held, update: Update) -> Bool {

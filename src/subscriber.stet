@@ -72,7 +72,7 @@ pub spec fn only_adds(earlier: [Answer], outbox: [Answer], test: fn(Answer) -> B
 
 // Whether waiting for more samples would be of no use.
 spec fn is_final(outcome: Outcome) -> Bool {
-  outcome is :converted(_) | :missing(:no_sample(_, _, :too_old))
+  outcome is :converted(_) | :missing(:no_sample(_, _, :too_old | :gap))
 }
 
 spec fn is_among(sighting: Frozen<Sighting>, held: [Held]) -> Bool {

@@ -1,7 +1,7 @@
 // The cell's coordinate frames, and the links that join them into trees.
 part proofs/loops
 
-import ./history { History, Motion, Sample, Time, is_extended }
+import ./history { History, Motion, Sample, Time, is_extended, is_gap }
 
 const max_name_size = 64
 const max_links = 256
@@ -70,6 +70,16 @@ pub fn Tree.lineage(self, frame: Name) -> List<Name> {
 // Returns none if the child has no link.
 pub fn Tree.oldest_time(self, child: Name) -> Time? {
   (try @links.get(child)).history.oldest().time
+}
+
+// Returns the time of the link's latest sample, if the update would leave a gap after it.
+pub fn Tree.gap_start(self, update: Update) -> Time? {
+  latest = (try @links.get(update.child)).history.latest().time
+  if update.motion is :moving and is_gap(latest, update.sample.time, @max_gap) {
+    latest
+  } else {
+    none
+  }
 }
 
 // Adds a sample to the link from the child to the parent. The first one makes the link.

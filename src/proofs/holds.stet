@@ -11,6 +11,7 @@ proof fn others_stay_true(before: Tree, update: Update, after: Tree) {
             update,
             before.oldest_time(update.child),
             after.oldest_time(update.child),
+            before.gap_start(update),
           ) {
         held.is_true(after, viewer)
       }

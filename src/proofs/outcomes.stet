@@ -61,8 +61,8 @@ proof fn climb_alike(tree: Tree, a: [Name], b: [Name], i: Int, j: Int, steps: In
   if steps > 0 { climb_alike(tree, a, b, i, j, steps - 1) }
 }
 
-// Another sample for a link leaves a notice true, unless it's one that the notice waits for, or it
-// pushes out those around the sighting's time.
+// Another sample for a link leaves a notice true, unless it's one that the notice waits for, it
+// pushes out those around the sighting's time, or it leaves that time in a gap.
 pub proof fn stays_missing(
   before: Tree,
   update: Update,
@@ -77,6 +77,7 @@ pub proof fn stays_missing(
   require not (before.links[update.child].history.oldest().time
     <= seen.time
     < after.links[update.child].history.oldest().time)
+  require not (before.gap_start(update) is some(last) and last < seen.time < update.sample.time)
   require not (seen.time <= update.sample.time
     and missing is :no_sample(awaited, _, _)
     and awaited == update.child)
@@ -89,6 +90,10 @@ pub proof fn stays_missing(
 
   prove every frame: Name {
     has_lack(after, frame, seen.time, :too_old) == has_lack(before, frame, seen.time, :too_old)
+  }
+
+  prove every frame: Name {
+    has_lack(after, frame, seen.time, :gap) == has_lack(before, frame, seen.time, :gap)
   }
 
   prove every frame: Name {
