@@ -64,3 +64,11 @@ test "the latest 4096 samples are kept" {
     expect is_near(history.pose_at(time), placed(F64(time), 0.0))
   }
 }
+
+test "a gap stays a gap until the sample before it is dropped" {
+  var history = history_of([sample(0)] + List.filled_by(4095, i => sample(1_000_000 + i)))
+  expect history.lack_at(each(1, 999_999)) == :gap
+  expect history.add(sample(1_004_095))
+  expect history.lack_at(999_999) == :too_old
+  expect history.lack_at(1_000_000) is none
+}

@@ -462,6 +462,11 @@ fn with_long_hold(scenario: fn()) {
   scenarios.run(main, settings: ["--listen", "127.0.0.1:8090", "--hold", "10m"], scenario)
 }
 
+fn with_max_gap(max_gap: Str, scenario: fn()) {
+  settings = ["--listen", "127.0.0.1:8090", "--hold", "10m", "--max-gap", max_gap]
+  scenarios.run(main, settings: settings, scenario)
+}
+
 test "a sighting from an arm's outage gets a notice, and the link works again afterward" {
   with_long_hold(() => {
     subscribe("gripper")
@@ -491,5 +496,108 @@ test "after a far-future sample, sightings get a notice until the link is unlink
     expect send("belt", "unlink belt\n{real_sample}") == "ok\nok\n"
     expect see("belt", "belt 2000000") == "ok 2\n"
     expect receive("floor") == "seen 2 part belt 2000000 0.5 0 0 0 0 0 1\n"
+  })
+}
+
+// Sends samples 100 ms apart and then 1 µs more than that, and looks at and between them.
+fn check_edges(halfway_answer: Str) {
+  subscribe("floor")
+  for x, time in [0, 100000, 200001] { expect move("belt", "belt floor {time}", x) == "ok\n" }
+
+  for time in [50000, 100000, 200001, 100001, 200000] { _ = see("camera", "belt {time}") }
+
+  expect receive("floor").lines() == [
+    halfway_answer,
+    "seen 2 part belt 100000 1 0 0 0 0 0 1",
+    "seen 3 part belt 200001 2 0 0 0 0 0 1",
+    "missing 4 part belt 100001 gap belt floor",
+    "missing 5 part belt 200000 gap belt floor",
+  ]
+}
+
+test "by default, samples may be just 100 ms apart, and a sample's own time is always covered" {
+  with_long_hold(() => check_edges("seen 1 part belt 50000 0.5 0 0 0 0 0 1"))
+}
+
+test "with a longest gap of zero, only a sample's own time is covered" {
+  with_max_gap("0s", () => check_edges("missing 1 part belt 50000 gap belt floor"))
+}
+
+test "a longer --max-gap bridges an outage" {
+  with_max_gap("1s", () => {
+    subscribe("gripper")
+    _ = move("robot", "gripper floor 1000000") + see("camera", "floor 1500000", 1)
+    _ = move("robot", "gripper floor 2000000")
+    expect receive("gripper") == "seen 1 part floor 1500000 1 0 0 0 0 0 1\n"
+  })
+}
+
+test "a gap ends a hold that was for another link, with one notice" {
+  with_long_hold(() => {
+    subscribe("arm")
+    _ = move("belt", "belt floor 0") + move("robot", "arm floor 0") + see("camera", "belt 50000")
+    expect receive("arm") == ""
+
+    expect move("robot", "arm floor 500000") == "ok\n"
+    expect receive("arm") == "missing 1 part belt 50000 gap arm floor\n"
+    expect move("belt", "belt floor 60000") == "ok\n"
+    wait(11m)
+    expect receive("arm") == ""
+  })
+}
+
+test "a gap is named after a link that's too old, and ahead of one that's late" {
+  with_long_hold(() => {
+    subscribe("arm")
+    _ = move("belt", "belt floor 0") + move("belt", "belt floor 900000")
+    _ = move("robot", "arm floor 300000") + move("robot", "arm floor 600000")
+    for time in [200000, 400000, 700000] { _ = see("camera", "belt {time}") }
+
+    expect receive("arm").lines() == [
+      "missing 1 part belt 200000 too_old arm floor",
+      "missing 2 part belt 400000 gap belt floor",
+      "missing 3 part belt 700000 gap belt floor",
+    ]
+  })
+}
+
+test "a fixed link has no gaps, and one off the path doesn't matter" {
+  with_long_hold(() => {
+    subscribe("cart")
+    _ = move("cart", "cart floor 0") + move("cart", "cart floor 9000000", 5)
+    expect send("camera", "fix camera cart 0 1 0 0 0 0 0 1\n") == "ok\n"
+    expect send("camera", "fix camera cart 9000000 2 0 0 0 0 0 1\n") == "ok\n"
+    expect send("camera", "see part camera 4000000 0.5 0 0 0 0 0 1\n") == "ok 1\n"
+    expect receive("cart") == "seen 1 part camera 4000000 1.5 0 0 0 0 0 1\n"
+  })
+}
+
+test "the largest times leave a gap, even if the longest gap is over a century" {
+  with_max_gap("1000000h", () => {
+    subscribe("floor")
+    _ = move("belt", "belt floor 0") + move("belt", "belt floor 9223372036854775807", 1)
+    _ = see("camera", "belt 1") + see("camera", "belt 9223372036854775807")
+    expect receive("floor").lines() == [
+      "missing 1 part belt 1 gap belt floor",
+      "seen 2 part belt 9223372036854775807 1 0 0 0 0 0 1",
+    ]
+  })
+}
+
+test "when an arm comes back as cameras publish, each sighting from its outage gets one notice" {
+  with_long_hold(() => {
+    subscribe("arm")
+    _ = move("robot", "arm floor 0")
+    simulate(only: [], () => {
+      _ = tasks.map_index(3, i => {
+        if i == 0 { move("robot", "arm floor 1000000") } else { see("camera{i}", "floor 4") }
+      })
+    })
+
+    expect receive("arm").lines().sorted()
+      == ["missing 1 part floor 4 gap arm floor", "missing 2 part floor 4 gap arm floor"]
+
+    // Any that was still held would come first.
+    expect send("arm", "wave\n") == "bye bad_command\n"
   })
 }
