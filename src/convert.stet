@@ -65,6 +65,29 @@ pub proof fn is_never_made_up(tree: Tree, seen: Sample, from: Name, to: Name, po
   }
 }
 
+// A gap notice is never a false alarm.
+pub proof fn names_a_real_gap(tree: Tree, seen: Sample, from: Name, to: Name, missing: Missing) {
+  require is_outcome(tree, seen, from, to, :missing(missing))
+  claim if missing is :no_sample(child, parent, :gap) {
+    is_gap_on_path(tree, from, to, seen.time, child) and tree.links.get(child)?.parent == parent
+  }
+}
+
+// Nor does a notice that could wait hide a gap.
+pub proof fn hides_no_gap(tree: Tree, seen: Sample, from: Name, to: Name, missing: Missing) {
+  require is_outcome(tree, seen, from, to, :missing(missing)), missing.may_arrive()
+  claim every child: Name { not is_gap_on_path(tree, from, to, seen.time, child) }
+
+  paths_agree(tree, from, to)
+}
+
+// A path joins the two frames, and the child's link is on it and has a gap at that time.
+pub spec fn is_gap_on_path(tree: Tree, from: Name, to: Name, time: Time, child: Name) -> Bool {
+  tree.links.has(child) and tree.links[child].history.has_gap_at(time) and any path: Path {
+    is_path(tree, path, from, to) and path.from.last() == path.to.last() and path.crosses(child)
+  }
+}
+
 spec fn Path.crosses(self, child: Name) -> Bool {
   (any i in 0..@from.size - 1 { @from[i] == child }) or any i in 0..@to.size - 1 { @to[i] == child }
 }

@@ -7,7 +7,7 @@ must not panic
 part proofs/holds
 
 import tasks
-import ./convert { stays_missing }
+import ./convert { hides_no_gap, is_gap_on_path, stays_missing }
 import ./history { Sample, Time }
 import ./subscriber {
   Answer, Batch, Held, Sighting, Subscriber, answer_count, held_count, only_adds,
@@ -94,6 +94,18 @@ pub proof fn owes_one_answer(broker: Broker, id: SubscriberId, number: Int) {
       + answer_count(owed.outbox, number)
       + answer_count(owed.taken, number)
     == if owed.accepted.has(number) { 1 } else { 0 }
+}
+
+// No sighting stays held once a link on its path has a gap at its time.
+pub proof fn holds_nothing_in_a_gap(broker: Broker, id: SubscriberId, child: Name) {
+  require broker.subscribers.has(id)
+
+  spec viewer = broker.subscribers[id].frame
+  claim every held in broker.subscribers[id].held {
+    not is_gap_on_path(broker.tree, held.sighting.frame, viewer, held.sighting.sample.time, child)
+  } by {
+    hides_no_gap(broker.tree, held.sighting.sample, held.sighting.frame, viewer, held.missing)
+  }
 }
 
 pub fn new(hold: Duration, max_gap: Duration) -> Broker {
