@@ -16,9 +16,15 @@ pub type History {
   pub readonly motion: Motion,
   pub readonly max_gap: Duration,  // how far apart two samples may be, and still be blended
   pub readonly samples: Deque<Sample>,
+  // When the latest gap ended. Searching each link for a gap would make conversions much slower.
+  unbroken_since: Time = 0,
 }
   claim 1 <= @samples.size <= max_samples
   claim is_in_order(@samples.items())
+  claim every i in 1..@samples.size {
+    (from, to) = (@samples[i - 1].time, @samples[i].time)
+    to <= @unbroken_since or not is_gap(from, to, @max_gap)
+  }
 
 spec fn is_in_order(samples: [Sample]) -> Bool {
   every later in 0..samples.size {
@@ -57,6 +63,7 @@ pub fn History.add(edit self, sample: Sample) -> Bool {
   claim result == (old self).accepts(sample)
 
   if sample.time <= @latest().time { return sample == @latest() }
+  if is_gap(@latest().time, sample.time, @max_gap) { @unbroken_since = sample.time }
   if @samples.size == max_samples { @samples.pop_front() }
   @samples.push_back(sample)
   true
@@ -87,6 +94,8 @@ pub fn History.lack_at(self, time: Time) -> Lack? {
   if time < @oldest().time { return :too_old }
   if @motion is :fixed { return none }
   if time > @latest().time { return :late }
+  prove @samples[@last_index_by(time)].time <= time  // This names a sample for the last claim.
+  if time >= @unbroken_since { return none }
   index = @last_index_by(time)
   if @samples[index].time == time { return none }
   if is_gap(@samples[index].time, @samples[index + 1].time, @max_gap) { :gap } else { none }
