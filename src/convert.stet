@@ -209,12 +209,30 @@ fn missing_link(tree: Tree, path: Path, time: Time) -> Missing? {
   claim if result is some(missing) { is_missing_from(tree, path, time, missing) }
 
   if top(path.from) != top(path.to) { return :unlinked(top(path.from), top(path.to)) }
-  first_with_lack(tree, path.from, time, :too_old)
-    else first_with_lack(tree, path.to, time, :too_old)
-    else first_with_lack(tree, path.from, time, :gap)
-    else first_with_lack(tree, path.to, time, :gap)
-    else first_with_lack(tree, path.from, time, :late)
-    else first_with_lack(tree, path.to, time, :late)
+  lack = try worse(worst_lack(tree, path.from, time), worst_lack(tree, path.to, time))
+  first_with_lack(tree, path.from, time, lack) else first_with_lack(tree, path.to, time, lack)
+}
+
+// Returns the one that a notice names first.
+fn worse(a: Lack?, b: Lack?) -> Lack? {
+  if a == :too_old or b == :too_old { return :too_old }
+  if a == :gap or b == :gap { return :gap }
+  a else b
+}
+
+fn worst_lack(tree: Tree, chain: [Name], time: Time) -> Lack? {
+  proved require tree.is_chain(chain)
+  claim if result is some(lack) { not is_free_of(tree, chain, time, lack) }
+  claim every lack: Lack {
+    is_free_of(tree, chain, time, lack) or worse(result, lack) == result
+  }
+
+  var worst: Lack? = none
+  for i in 0..chain.size - 1 {
+    worst = worse(worst, tree.links[chain[i]].history.lack_at(time))
+  }
+
+  worst
 }
 
 fn first_with_lack(tree: Tree, chain: [Name], time: Time, lack: Lack) -> Missing? {
