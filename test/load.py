@@ -185,6 +185,18 @@ def every_limit():
         for subscriber in subscribers:
             assert subscriber.read(512) == expected
 
+        # These are held for the link nearest to them, and the gap opens in the farthest.
+        robot.tell([f"see part {frames[256]} 9001 0 0 0 {UNTURNED}"] * 512)
+        start = time.monotonic()
+        robot.tell([move(0, 109_001)])
+        print(f"the gap: {time.monotonic() - start:.1f} s")
+        expected = [
+            f"missing {i + 513} part {frames[256]} 9001 gap {frames[1]} {frames[0]}".split()
+            for i in range(512)
+        ]
+        for subscriber in subscribers:
+            assert subscriber.read(512) == expected
+
 
 bad_options()
 working_cell()
