@@ -11,6 +11,9 @@ None.
 5. A sighting waits for a late sample, but never longer than the hold. Its notice is delayed for as long as the broker is busy.
 6. A subscriber that stops reading holds up nobody else, except those who need samples from that same connection.
 7. I get a `gap` notice only if the link that it names is on my path and has a gap at that time, and it never waits for the hold to end.
+8. A `found` pose is the ride's sighting, put on its carrier as the links stood at the ride's time, and brought to my frame as they stood at the time that I asked about. Neither step is ever guessed.
+9. Each accepted question gets exactly one answer, and nobody else gets it.
+10. Neither a ride nor a question waits longer than the hold. As with a sighting, no hold ends while the broker is busy.
 
 ## Other rules
 - Only the links between the two frames are needed. One above both of them is never waited for.
@@ -18,8 +21,13 @@ None.
 - A held sighting gets its `too_old` notice as soon as a link on its path drops the samples that it needed, and its `gap` notice as soon as one has a gap at its time, even if it was waiting for another link.
 - Frames in separate trees are `unlinked`, whatever gaps their links have.
 - A sighting waits for a link that doesn't exist yet, for the same hold, since that link's first sample may be on its way.
-- A subscriber's 512 holds are shared by all publishers. When they're all in use, a sighting that can't be converted gets its notice at once.
+- A subscriber's 512 holds are shared by all publishers and its own questions. When they're all in use, a sighting that can't be converted gets its notice at once, and a question that would wait gets its `lost`.
 - A hold is cut short, with its notice, when the subscriber's connection is ending. Closing the sending side ends a connection.
+- Cutting a question's wait short doesn't end its ride's wait, so the same question may get `unplaced` and later `found`.
+- A question whose ride is waiting waits too, even if the path from the carrier to the subscriber already has a gap or is too old.
+- A `where` from a subscriber that has been cut off, or that has 10,000 unsent answers, isn't accepted. In place of a reply, it gets the answers that it's owed and `bye too_slow`.
+- With `--hold 0s`, a ride or a question never waits, even for a sample that's sent right behind it. A sighting may still catch such a sample.
+- A part that was forgotten or dropped leaves nothing behind, so its next ride may have any TIME. An unplaced ride still refuses an earlier one.
 - A shutdown gives a subscriber about 3 s to read what it's owed, and then drops it with no `bye`.
 - A sighting is converted with the links that the broker has at that moment. So one that arrives ahead of a new `fix` gets the old pose, even if its time is after the new one's.
 - After a sample with a wrong, far-future time, or a clock that was set back, a link refuses samples until it's unlinked.
