@@ -7,11 +7,10 @@ must not panic
 part proofs/holds
 
 import tasks
-import ./convert { hides_no_gap, is_gap_on_path, stays_missing }
+import ./convert { Missing, hides_no_gap, is_gap_on_path, is_outcome, stays_missing }
 import ./history { Sample, Time }
-import ./subscriber {
-  Answer, Batch, Held, Sighting, Subscriber, answer_count, held_count, only_adds,
-}
+import ./sighting { Sighting }
+import ./subscriber { Answer, Batch, Subscriber, answer_count, held_count, only_adds }
 import ./tree { Name, Refusal, Tree, Update, differs_only_at, has_taken }
 
 // One sample may release every held sighting while all clients wait. That work is this limit times
@@ -130,10 +129,10 @@ pub fn Broker.add_sample(edit self, update: Update) -> Refusal? {
   old_start = @tree.oldest_time(update.child)
   gap_start = @tree.gap_start(update)
   if @tree.add_sample(update) is some(refusal) { return refusal }
-  start = @tree.oldest_time(update.child)
-  proof others_stay_true(old @tree, update, @tree)
+  change = Change { update, old_start, start: @tree.oldest_time(update.child), gap_start }
+  proof others_stay_true(old @tree, change, @tree)
   for id, edit subscriber in @subscribers {
-    subscriber.retry(@tree, held => is_affected(held, update, old_start, start, gap_start))
+    subscriber.retry(@tree, held => change.affects(held.sighting.sample.time, held.missing))
     wake(id, subscriber)
   }
 
@@ -142,23 +141,17 @@ pub fn Broker.add_sample(edit self, update: Update) -> Refusal? {
 
 // The link's samples began at `old_start` before the update, and begin at `start` after it. If the
 // update ends a gap, that began at `gap_start`.
-fn is_affected(
-  held: Held,
-  update: Update,
-  old_start: Time?,
-  start: Time?,
-  gap_start: Time?,
-) -> Bool {
-  (some(from), some(to)) = (old_start, start) else return true  // A new link may join two trees.
-  time = held.sighting.sample.time
-  is_in_gap = gap_start is some(last) and last < time < update.sample.time
-  from <= time < to or is_in_gap or was_waiting_for(held, update)
+data Change { update: read Update, old_start: Time?, start: Time?, gap_start: Time? }
+
+// Whether a conversion at this time, which lacked `missing`, has to be tried again.
+fn Change.affects(self, time: Time, missing: Missing) -> Bool {
+  (some(from), some(to)) = (@old_start, @start) else return true  // A new link may join two trees.
+  is_in_gap = @gap_start is some(last) and last < time < @update.sample.time
+  from <= time < to or is_in_gap or was_waiting_for(time, missing, @update)
 }
 
-fn was_waiting_for(held: Held, update: Update) -> Bool {
-  held.sighting.sample.time <= update.sample.time
-    and held.missing is :no_sample(awaited, _, _)
-    and awaited == update.child
+fn was_waiting_for(time: Time, missing: Missing, update: Update) -> Bool {
+  time <= update.sample.time and missing is :no_sample(awaited, _, _) and awaited == update.child
 }
 
 // Returns false if the frame has no link.

@@ -1,19 +1,10 @@
 // One subscriber, and the answers that it's owed.
-import ./convert { Missing, Outcome, is_outcome }
-import ./history { Sample }
+import ./convert { Missing, Outcome }
+import ./sighting { Sighting }
 import ./tree { Name, Tree }
 
 const max_held = 512
 const max_unsent = 10_000
-
-// The broker numbers the sightings. `label` is the publisher's own word for what it saw.
-pub data Sighting {
-  number: Int,
-  label: Name,
-  frame: Name,
-  sample: Sample,
-  deadline: MonotonicTime,  // when it stops waiting for links
-}
 
 pub data Answer { sighting: Frozen<Sighting>, outcome: Outcome }
 
@@ -44,11 +35,6 @@ pub spec fn held_count(held: [Held], number: Int) -> Int {
 
 pub spec fn answer_count(answers: [Answer], number: Int) -> Int {
   answers.count(it => it.sighting.number == number)
-}
-
-// Whether that's the sighting's outcome for this viewer, as the links now stand.
-pub spec fn Sighting.has_outcome(self, tree: Tree, viewer: Name, outcome: Outcome) -> Bool {
-  is_outcome(tree, @sample, @frame, viewer, outcome)
 }
 
 pub spec fn Held.is_true(self, tree: Tree, viewer: Name) -> Bool {
@@ -167,12 +153,6 @@ spec fn is_split(held: [Held], outbox: [Answer], reviewed: [Held], earlier: [Ans
       held_count(held, number) + answer_count(outbox, number)
         == held_count(reviewed, number) + answer_count(earlier, number)
     }
-}
-
-fn Sighting.convert(self, tree: Tree, viewer: Name) -> Outcome {
-  claim @has_outcome(tree, viewer, result)
-
-  convert.convert(tree, @sample, @frame, viewer)
 }
 
 // Answers the sighting, or holds it if a later sample may still complete its path.
