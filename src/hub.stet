@@ -9,6 +9,7 @@ part proofs/holds
 import tasks
 import ./convert { Missing, hides_no_gap, is_gap_on_path, is_outcome, stays_missing }
 import ./history { Sample, Time }
+import ./parts { Part, Parts, Ride }
 import ./sighting { Sighting }
 import ./subscriber { Answer, Batch, Subscriber, answer_count, held_count, only_adds }
 import ./tree { Name, Refusal, Tree, Update, differs_only_at, has_taken }
@@ -24,6 +25,8 @@ pub shared port Hub = Broker {
   add_sample,
   unlink,
   publish,
+  ride,
+  forget,
   expire,
   next_deadline,
   subscribe,
@@ -40,6 +43,7 @@ pub type SubscriberId = Int where 0 <= it < max_subscribers
 pub type Broker {
   hold: Duration,
   tree: Tree,
+  parts: Parts = Parts(),
   subscribers: Map<SubscriberId, Subscriber> = Map(),
   last_number: Int = 0,
 }
@@ -58,7 +62,7 @@ pub type Broker {
     }
   }
   // The methods that are left out here say for themselves which holds and subscriptions they end.
-  claim every method except [publish, expire, close, unsubscribe] {
+  claim every method except [publish, ride, expire, close, unsubscribe] {
     @keeps_subscribers(old self, _ => false)
   }
   claim every method except [add_sample, unlink] { identical(@tree, old @tree) }
@@ -120,8 +124,8 @@ fn wake(id: SubscriberId, subscriber: Subscriber) {
   if not subscriber.outbox.is_empty() { wake_key(id).wake_all() }
 }
 
-// Adds a link's sample, and releases the sightings that were waiting for it, or that are now too
-// old for that link or in a gap of it.
+// Adds a link's sample, and releases whatever was waiting for it, or is now too old for that link
+// or in a gap of it.
 pub fn Broker.add_sample(edit self, update: Update) -> Refusal? {
   claim (result is none) == (old @tree).accepts(update)
   claim if result is none { has_taken(old @tree, update, @tree) } else { identical(self, old self) }
@@ -131,6 +135,7 @@ pub fn Broker.add_sample(edit self, update: Update) -> Refusal? {
   if @tree.add_sample(update) is some(refusal) { return refusal }
   change = Change { update, old_start, start: @tree.oldest_time(update.child), gap_start }
   proof others_stay_true(old @tree, change, @tree)
+  @parts.retry(@tree, (time, missing) => change.affects(time, missing))
   for id, edit subscriber in @subscribers {
     subscriber.retry(@tree, held => change.affects(held.sighting.sample.time, held.missing))
     wake(id, subscriber)
@@ -161,7 +166,8 @@ pub fn Broker.unlink(edit self, child: Name) -> Bool {
 
   if not @tree.unlink(child) { return false }
 
-  // Held sightings may now be missing another link than they were, and their notices must say so.
+  // Whatever waits may now be missing another link than it was, and its notice must say so.
+  @parts.retry(@tree, (_, _) => true)
   for id, edit subscriber in @subscribers {
     subscriber.retry(@tree, _ => true)
     wake(id, subscriber)
@@ -208,7 +214,28 @@ pub fn Broker.publish(
   @last_number
 }
 
-// Gives up on the sightings whose hold is over.
+pub type RideReply = published(number: Int) | out_of_order | out_of_numbers
+
+// Publishes a sighting, and puts the part that it saw on the carrier.
+pub fn Broker.ride(
+  edit self,
+  label: Name,
+  carrier: Name,
+  frame: Name,
+  sample: Sample,
+  now: MonotonicTime,
+) -> RideReply {
+  if @parts.by_label.get(label) is some(last) and sample.time < last.time() { return :out_of_order }
+  number = @publish(label, frame, sample, now) else return :out_of_numbers
+  sighting = Sighting { number, label, frame, sample, deadline: now + @hold }
+  @parts.put(Part(Frozen.of(Ride { sighting, carrier }), @tree, can_wait: @hold > 0s))
+  :published(number)
+}
+
+// Returns false if there's no such part.
+pub fn Broker.forget(edit self, label: Name) -> Bool { @parts.forget(label) }
+
+// Gives up on everything whose hold is over.
 pub fn Broker.expire(edit self, now: MonotonicTime) {
   claim every _, subscriber in @subscribers {
     every held in subscriber.held { now < held.sighting.deadline }
@@ -216,6 +243,7 @@ pub fn Broker.expire(edit self, now: MonotonicTime) {
 
   claim @keeps_subscribers(old self, sighting => sighting.deadline <= now)
 
+  @parts.expire(now)
   for id, edit subscriber in @subscribers {
     subscriber.give_up(held => held.sighting.deadline <= now)
     wake(id, subscriber)
@@ -227,7 +255,9 @@ pub fn Broker.next_deadline(self) -> MonotonicTime? {
     every held in subscriber.held { result is some(next) and next <= held.sighting.deadline }
   }
 
-  @subscribers.filter_map((_, subscriber) => subscriber.next_deadline()).min()
+  var deadlines = @subscribers.filter_map((_, subscriber) => subscriber.next_deadline())
+  if @parts.next_deadline() is some(deadline) { deadlines.push(deadline) }
+  deadlines.min()
 }
 
 // Returns none if there's no room for another subscriber.

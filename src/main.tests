@@ -601,3 +601,42 @@ test "when an arm comes back as cameras publish, each sighting from its outage g
     expect send("arm", "wave\n") == "bye bad_command\n"
   })
 }
+
+// A pose that's `x` along the x axis and isn't turned.
+fn at(x: F64) -> Text { "{x} 0 0 0 0 0 1" }
+
+// Sends a line for the cell's devices, which all share one connection.
+fn tell(line: Str) -> Text { send("cell", "{line}\n") }
+
+// The camera sees a bolt on the belt.
+fn ride(time: Int) -> Text { tell("ride bolt belt cam {time} {at(0.25)}") }
+
+// A camera, and a belt and a gripper whose samples reach 200000. The gripper has a subscriber.
+fn with_belt(hold: Str, scenario: fn()) {
+  scenarios.run(main, settings: ["--listen", "127.0.0.1:8090", "--hold", hold], () => {
+    expect tell("fix cam floor 0 {at(1.0)}") == "ok\n"
+    for (time, belt, gripper) in [(0, 0.0, 3.0), (100000, 0.5, 3.0), (200000, 1.0, 2.5)] {
+      expect tell("move belt floor {time} {at(belt)}") == "ok\n"
+      expect tell("move gripper floor {time} {at(gripper)}") == "ok\n"
+    }
+
+    subscribe("gripper")
+    scenario()
+  })
+}
+
+test "a ride is published as a sighting is, unless it's earlier than its part's last" {
+  with_belt("10m", () => {
+    expect tell("see bolt cam 200000 {at(5.0)}") + ride(50000) == "ok 1\nok 2\n"
+    expect ride(49999) == "error out_of_order\n"
+    expect ride(50000) == "ok 3\n"
+    expect tell("forget bolt") + tell("forget bolt") == "ok\nerror no_part\n"
+    expect ride(0) == "ok 4\n"
+    expect receive("gripper").lines() == [
+      "seen 1 bolt cam 200000 {at(3.5)}",
+      "seen 2 bolt cam 50000 {at(-1.75)}",
+      "seen 3 bolt cam 50000 {at(-1.75)}",
+      "seen 4 bolt cam 0 {at(-1.75)}",
+    ]
+  })
+}

@@ -11,6 +11,8 @@ pub type Command =
   | update(Update)
   | unlink(child: Name)
   | see(label: Name, frame: Name, sample: Sample)
+  | ride(label: Name, carrier: Name, frame: Name, sample: Sample)
+  | forget(label: Name)
   | subscribe(frame: Name)
 
 // Why a line isn't a command.
@@ -25,6 +27,13 @@ pub fn parse_command(line: [u8]) -> Command {
     ["unlink", child] => :unlink(parse_name(child))
     ["see", label, frame, _, ..] =>
       :see(parse_name(label), parse_name(frame), parse_sample(words[3], words[4..]))
+    ["ride", label, carrier, frame, _, ..] => :ride(
+      parse_name(label),
+      parse_name(carrier),
+      parse_name(frame),
+      parse_sample(words[4], words[5..]),
+    )
+    ["forget", label] => :forget(parse_name(label))
     ["subscribe", frame] => :subscribe(parse_name(frame))
     else => fail Malformed.bad_command
   }

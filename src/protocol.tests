@@ -70,3 +70,11 @@ test "each of a pose's seven numbers keeps its place" {
 
 expect parse_command([0xff]) fails :bad_command
 expect refusal_line(:too_many_links) == "error too_many_links\n"
+
+expect parse_command("ride bolt belt cam 7 1 0 0 0 0 0 1")
+  == :ride("bolt", "belt", "cam", sample(7, 1.0))
+
+expect parse_command(each("ride bolt belt cam", "forget", "forget a b")) fails :bad_command
+expect parse_command(each("ride bolt é cam 7 1 0 0 0 0 0 1", "forget é")) fails :bad_name
+expect parse_command("ride bolt belt cam soon 1 0 0 0 0 0 1") fails :bad_time
+expect parse_command("ride bolt belt cam 7") fails :bad_pose

@@ -78,7 +78,9 @@ fn run_commands(edit connection: listener.Connection, edit subscription: Subscri
 
     // Give the subscribers' connections a turn, or many publishers could fill an outbox between
     // them before any of it was sent. This doesn't wait for anyone to read.
-    if command is :see(..) and Hub.has_backlog(answers_per_write) { _ = tasks.sleep(0s) }
+    if command is :see(..) | :ride(..) and Hub.has_backlog(answers_per_write) {
+      _ = tasks.sleep(0s)
+    }
 
     // An arm may only listen, and a camera may see nothing for hours. TCP keepalive drops the dead.
     connection.idle_timeout = forever
@@ -124,6 +126,18 @@ fn run_command(command: Command, edit subscription: Subscription?) -> Text {
         Hub.publish(label, frame, sample, Clock.monotonic()) else return "error out_of_numbers\n"
       "ok {number}\n"
     }
+    :ride(label, carrier, frame, sample) => match Hub.ride(
+      label,
+      carrier,
+      frame,
+      sample,
+      Clock.monotonic(),
+    ) {
+      :published(number) => "ok {number}\n"
+      :out_of_order => "error out_of_order\n"
+      :out_of_numbers => "error out_of_numbers\n"
+    }
+    :forget(label) => if Hub.forget(label) { "ok\n" } else { "error no_part\n" }
     :subscribe(frame) => {
       if subscription is not none { return "error already_subscribed\n" }
       id = Hub.subscribe(frame) else return "error too_many_subscribers\n"

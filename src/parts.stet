@@ -1,0 +1,91 @@
+// The parts that ride on carriers, and each one's place on its carrier.
+import ./convert { Missing, Outcome }
+import ./history { Time }
+import ./pose { Pose }
+import ./sighting { Sighting }
+import ./tree { Name, Tree }
+
+const max_parts = 4096
+
+// From the sighting's time on, what it saw rests on the carrier.
+pub data Ride { sighting: Sighting, carrier: Name }
+
+// Where a ride's sighting is, in its carrier's coordinates. Only one that's waiting ever changes.
+pub type Place = placed(Pose) | waiting(Missing) | unplaced(Missing)
+
+pub data Part { ride: Frozen<Ride>, place: Place }
+
+pub fn Part.new(take ride: Frozen<Ride>, tree: Tree, can_wait: Bool) -> Part {
+  place: Place = match ride.sighting.convert(tree, ride.carrier) {
+    :converted(pose) => :placed(pose)
+    :missing(missing) if can_wait and missing.may_arrive() => :waiting(missing)
+    :missing(missing) => :unplaced(missing)
+  }
+
+  Part { ride, place }
+}
+
+pub fn Part.time(self) -> Time { @ride.sighting.sample.time }
+
+pub fn Part.is_waiting(self) -> Bool { @place is :waiting(_) }
+
+pub type Parts {
+  pub readonly by_label: Map<Name, Part> = Map(),
+  waiting: Set<Name> = Set(),  // With this, a sample costs nothing for the parts that are settled.
+}
+  claim every label: Name {
+    @waiting.has(label) == (@by_label.has(label) and @by_label[label].is_waiting())
+  }
+
+pub fn Parts.new() -> Parts { Parts {} }
+
+// Replaces the part that has the same label, or else makes room for a new one.
+pub fn Parts.put(edit self, take part: Part) {
+  label = copy part.ride.sighting.label
+  if @by_label.size >= max_parts and not @by_label.has(label) and @oldest() is some(oldest) {
+    _ = @forget(oldest)
+  }
+
+  if part.is_waiting() { @waiting.add(label) } else { @waiting.swap_remove(label) }
+  @by_label[label] = part
+}
+
+// Finds the part whose ride was accepted longest ago.
+fn Parts.oldest(self) -> Name? {
+  numbers = @by_label.map((_, part) => part.ride.sighting.number)
+  @by_label.key_at(try numbers.find_min_by(number => number))
+}
+
+// Returns false if there's no such part.
+pub fn Parts.forget(edit self, label: Name) -> Bool {
+  @waiting.swap_remove(label)
+  @by_label.swap_remove(label) is not none
+}
+
+// Tries again to place each waiting part that `is_affected` picks, by its time and what it lacks.
+pub fn Parts.retry(edit self, tree: Tree, is_affected: fn(Time, Missing) -> Bool) {
+  for label in @waiting {
+    edit part = @by_label[label]
+    if part.place is :waiting(missing) and is_affected(part.time(), missing) {
+      part = Part(part.ride, tree, can_wait: true)
+    }
+  }
+
+  @waiting.retain(label => @by_label[label].is_waiting())
+}
+
+// Gives up on the rides whose hold is over.
+pub fn Parts.expire(edit self, now: MonotonicTime) {
+  for label in @waiting {
+    edit part = @by_label[label]
+    if part.place is :waiting(missing) and part.ride.sighting.deadline <= now {
+      part.place = :unplaced(missing)
+    }
+  }
+
+  @waiting.retain(label => @by_label[label].is_waiting())
+}
+
+pub fn Parts.next_deadline(self) -> MonotonicTime? {
+  @waiting.map(label => @by_label[label].ride.sighting.deadline).min()
+}
