@@ -10,8 +10,9 @@ import tasks
 import ./convert { Missing, hides_no_gap, is_gap_on_path, is_outcome, stays_missing }
 import ./history { Sample, Time }
 import ./parts { Part, Parts, Ride }
+import ./request { Answer, Id, Request }
 import ./sighting { Sighting }
-import ./subscriber { Answer, Batch, Subscriber, answer_count, held_count, only_adds }
+import ./subscriber { Batch, Subscriber, answer_count, held_count, only_adds }
 import ./tree { Name, Refusal, Tree, Update, differs_only_at, has_taken }
 
 // One sample may release every held sighting while all clients wait. That work is this limit times
@@ -19,7 +20,7 @@ import ./tree { Name, Refusal, Tree, Update, differs_only_at, has_taken }
 const max_subscribers = 32
 
 const answers_added = tasks.Notify.new()
-const sighting_published = tasks.Notify.new()
+const deadline_added = tasks.Notify.new()
 
 pub shared port Hub = Broker {
   add_sample,
@@ -27,6 +28,7 @@ pub shared port Hub = Broker {
   publish,
   ride,
   forget,
+  ask,
   expire,
   next_deadline,
   subscribe,
@@ -62,7 +64,7 @@ pub type Broker {
     }
   }
   // The methods that are left out here say for themselves which holds and subscriptions they end.
-  claim every method except [publish, ride, expire, close, unsubscribe] {
+  claim every method except [publish, ride, ask, expire, close, unsubscribe] {
     @keeps_subscribers(old self, _ => false)
   }
   claim every method except [add_sample, unlink] { identical(@tree, old @tree) }
@@ -72,9 +74,9 @@ pub type Broker {
     every id, earlier in old @subscribers { earlier.outbox.size <= @outbox_of(id).size }
   }
 
-spec fn Broker.keeps_subscribers(self, before: Broker, is_over: fn(Sighting) -> Bool) -> Bool {
+spec fn Broker.keeps_subscribers(self, before: Broker, is_over: fn(Request) -> Bool) -> Bool {
   every id, earlier in before.subscribers {
-    @subscribers.has(id) and @subscribers[id].carries_on(earlier, is_over)
+    @subscribers.has(id) and @subscribers[id].carries_on(earlier, @tree, is_over)
   }
 }
 
@@ -93,9 +95,9 @@ pub proof fn owes_one_answer(broker: Broker, id: SubscriberId, number: Int) {
   require broker.subscribers.has(id)
 
   spec owed = broker.subscribers[id]
-  claim held_count(owed.held, number)
-      + answer_count(owed.outbox, number)
-      + answer_count(owed.taken, number)
+  claim held_count(owed.held, :sighting(number))
+      + answer_count(owed.outbox, :sighting(number))
+      + answer_count(owed.taken, :sighting(number))
     == if owed.accepted.has(number) { 1 } else { 0 }
 }
 
@@ -105,9 +107,13 @@ pub proof fn holds_nothing_in_a_gap(broker: Broker, id: SubscriberId, child: Nam
 
   spec viewer = broker.subscribers[id].frame
   claim every held in broker.subscribers[id].held {
-    not is_gap_on_path(broker.tree, held.sighting.frame, viewer, held.sighting.sample.time, child)
+    if held.request is :sighting(sighting) {
+      not is_gap_on_path(broker.tree, sighting.frame, viewer, sighting.sample.time, child)
+    }
   } by {
-    hides_no_gap(broker.tree, held.sighting.sample, held.sighting.frame, viewer, held.missing)
+    if held.request is :sighting(sighting) {
+      hides_no_gap(broker.tree, sighting.sample, sighting.frame, viewer, held.missing)
+    }
   }
 }
 
@@ -137,7 +143,7 @@ pub fn Broker.add_sample(edit self, update: Update) -> Refusal? {
   proof others_stay_true(old @tree, change, @tree)
   @parts.retry(@tree, (time, missing) => change.affects(time, missing))
   for id, edit subscriber in @subscribers {
-    subscriber.retry(@tree, held => change.affects(held.sighting.sample.time, held.missing))
+    subscriber.retry(@tree, held => change.affects(held.request.time(), held.missing))
     wake(id, subscriber)
   }
 
@@ -210,7 +216,7 @@ pub fn Broker.publish(
     wake(id, subscriber)
   }
 
-  sighting_published.wake_all()
+  deadline_added.wake_all()
   @last_number
 }
 
@@ -235,24 +241,52 @@ pub fn Broker.ride(
 // Returns false if there's no such part.
 pub fn Broker.forget(edit self, label: Name) -> Bool { @parts.forget(label) }
 
+pub type AskReply =
+  | accepted(number: Int)
+  | not_subscribed
+  | no_part
+  | too_early
+  | out_of_numbers
+  | cut_off
+
+// Takes a subscriber's question about where a part is at some time.
+pub fn Broker.ask(
+  edit self,
+  id: SubscriberId,
+  label: Name,
+  time: Time,
+  now: MonotonicTime,
+) -> AskReply {
+  edit subscriber = @subscribers.get(id) else return :not_subscribed
+  part = @parts.by_label.get(label) else return :no_part
+  if time < part.time() { return :too_early }
+  number = subscriber.ask(@tree, part, time, now + @hold, can_wait: @hold > 0s) else {
+    return if subscriber.is_closed { :cut_off } else { :out_of_numbers }
+  }
+
+  wake(id, subscriber)
+  deadline_added.wake_all()
+  :accepted(number)
+}
+
 // Gives up on everything whose hold is over.
 pub fn Broker.expire(edit self, now: MonotonicTime) {
   claim every _, subscriber in @subscribers {
-    every held in subscriber.held { now < held.sighting.deadline }
+    every held in subscriber.held { now < held.request.deadline() }
   }
 
-  claim @keeps_subscribers(old self, sighting => sighting.deadline <= now)
+  claim @keeps_subscribers(old self, request => request.deadline() <= now)
 
   @parts.expire(now)
   for id, edit subscriber in @subscribers {
-    subscriber.give_up(held => held.sighting.deadline <= now)
+    subscriber.give_up(held => held.request.deadline() <= now)
     wake(id, subscriber)
   }
 }
 
 pub fn Broker.next_deadline(self) -> MonotonicTime? {
   claim every _, subscriber in @subscribers {
-    every held in subscriber.held { result is some(next) and next <= held.sighting.deadline }
+    every held in subscriber.held { result is some(next) and next <= held.request.deadline() }
   }
 
   var deadlines = @subscribers.filter_map((_, subscriber) => subscriber.next_deadline())
@@ -326,9 +360,10 @@ pub fn Broker.take_answers(edit self, id: SubscriberId) -> Batch {
   subscriber.take_answers()
 }
 
-// Runs until it's canceled. A sighting that's published while this sleeps has a later deadline.
+// Runs until it's canceled. Whatever starts to wait while this sleeps has no earlier deadline: it
+// has a whole hold, or it shares that of a ride that was already waiting.
 pub fn expire_holds() {
-  while sighting_published.wait_for_item(() => Hub.next_deadline()) is :ok(deadline) {
+  while deadline_added.wait_for_item(() => Hub.next_deadline()) is :ok(deadline) {
     if tasks.sleep(deadline - Clock.monotonic()) is not :woke { return }
     Hub.expire(Clock.monotonic())
   }

@@ -4,7 +4,6 @@ import ./helpers
 import ./model { Cell, Placement, Point, Report }
 import ./pose { Pose }
 import ./protocol
-import ./subscriber { Answer }
 
 const hold_ms = 30
 
@@ -132,12 +131,18 @@ fn Run.check_answer(self, debt: Debt, answer: Answer) {
   }
 }
 
+fn Id.number(self) -> Int {
+  match self {
+    :sighting(number) | :question(number) => number
+  }
+}
+
 // Each subscriber has to have just the answers that are due, and no others.
 fn Run.check(edit self) {
   for viewer, id in copy @viewers {
-    answers = @broker.take_answers(id).answers.sorted_by(it => it.sighting.number)
+    answers = @broker.take_answers(id).answers.sorted_by(it => it.request.id().number())
     due = @debts.filter(debt => debt.viewer == viewer and @is_due(debt))
-    expect answers.map(it => it.sighting.number) == due.map(it => it.number)
+    expect answers.map(it => it.request.id()) == due.map(it => Id.sighting(it.number))
     for i, debt in due { @check_answer(debt, answers[i]) }
   }
 

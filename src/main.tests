@@ -640,3 +640,22 @@ test "a ride is published as a sighting is, unless it's earlier than its part's 
     ]
   })
 }
+
+// The gripper's subscriber asks where a part is.
+fn ask(label_and_time: Str) -> Text { send("gripper", "where {label_and_time}\n") }
+
+test "an arm finds a part where the belt has taken it, and nobody else is told" {
+  with_belt("10m", () => {
+    subscribe("floor")
+    expect ride(50000) == "ok 1\n"
+    expect receive("gripper") == "seen 1 bolt cam 50000 {at(-1.75)}\n"
+    expect receive("floor") == "seen 1 bolt cam 50000 {at(1.25)}\n"
+    expect ask("bolt 150000") == "ok 1\nfound 1 bolt belt 150000 {at(-1.0)}\n"
+    expect receive("floor") == ""
+    expect send("floor", "where bolt 200000\n") == "ok 1\nfound 1 bolt belt 200000 {at(2.0)}\n"
+
+    expect tell("see bolt cam 200000 {at(5.0)}") == "ok 2\n"
+    expect receive("gripper") == "seen 2 bolt cam 200000 {at(3.5)}\n"
+    expect ask("bolt 150000") == "ok 2\nfound 2 bolt belt 150000 {at(-1.0)}\n"
+  })
+}

@@ -15,7 +15,37 @@ pub type Place = placed(Pose) | waiting(Missing) | unplaced(Missing)
 
 pub data Part { ride: Frozen<Ride>, place: Place }
 
+// Its place, or what it lacks, is what the links now give at the ride's time.
+pub spec fn Part.is_true(self, tree: Tree) -> Bool {
+  outcome: Outcome = match @place {
+    :placed(pose) => :converted(pose)
+    :waiting(missing) | :unplaced(missing) => :missing(missing)
+  }
+
+  @ride.sighting.has_outcome(tree, @ride.carrier, outcome)
+}
+
+// It waits just if it can, and a later sample may still place it.
+pub spec fn Part.waits_if(self, can_wait: Bool) -> Bool {
+  match @place {
+    :placed(_) => true
+    :waiting(missing) => can_wait and missing.may_arrive()
+    :unplaced(missing) => not (can_wait and missing.may_arrive())
+  }
+}
+
+// It's as it was `earlier`, unless it was waiting then and has been tried with these links.
+pub spec fn Part.follows(self, earlier: Part, tree: Tree) -> Bool {
+  identical(self, earlier)
+    or (earlier.is_waiting()
+      and identical(@ride, earlier.ride)
+      and @is_true(tree)
+      and @waits_if(true))
+}
+
 pub fn Part.new(take ride: Frozen<Ride>, tree: Tree, can_wait: Bool) -> Part {
+  claim identical(result.ride, ride) and result.is_true(tree) and result.waits_if(can_wait)
+
   place: Place = match ride.sighting.convert(tree, ride.carrier) {
     :converted(pose) => :placed(pose)
     :missing(missing) if can_wait and missing.may_arrive() => :waiting(missing)

@@ -1,8 +1,9 @@
 // The lines that clients send, and the lines that they're sent.
-import ./convert { Missing }
+import ./convert { Missing, Outcome }
 import ./history { Motion, Sample, Time }
 import ./pose { Pose }
-import ./subscriber { Answer }
+import ./request { Answer, Question }
+import ./sighting { Sighting }
 import ./tree { Name, Refusal, Update }
 
 const decimal_places = 9
@@ -13,6 +14,7 @@ pub type Command =
   | see(label: Name, frame: Name, sample: Sample)
   | ride(label: Name, carrier: Name, frame: Name, sample: Sample)
   | forget(label: Name)
+  | ask(label: Name, time: Time)
   | subscribe(frame: Name)
 
 // Why a line isn't a command.
@@ -34,6 +36,7 @@ pub fn parse_command(line: [u8]) -> Command {
       parse_sample(words[4], words[5..]),
     )
     ["forget", label] => :forget(parse_name(label))
+    ["where", label, time] => :ask(parse_name(label), parse_time(time) else fail Malformed.bad_time)
     ["subscribe", frame] => :subscribe(parse_name(frame))
     else => fail Malformed.bad_command
   }
@@ -79,11 +82,28 @@ pub fn refusal_line(refusal: Refusal) -> Text {
 }
 
 pub fn answer_line(answer: Answer) -> Text {
-  sighting = answer.sighting
+  match answer.request {
+    :sighting(sighting) => sighting_line(sighting, answer.outcome)
+    :question(question) => question_line(question, answer.outcome)
+  }
+}
+
+fn sighting_line(sighting: Sighting, outcome: Outcome) -> Text {
   heading = "{sighting.number} {sighting.label} {sighting.frame} {sighting.sample.time}"
-  match answer.outcome {
+  match outcome {
     :converted(converted) => "seen {heading} {pose_words(converted)}\n"
     :missing(missing) => "missing {heading} {missing_words(missing)}\n"
+  }
+}
+
+fn question_line(question: Question, outcome: Outcome) -> Text {
+  ride = question.part.ride
+  heading = "{question.number} {ride.sighting.label} {ride.carrier} {question.time}"
+  match outcome {
+    :converted(converted) => "found {heading} {pose_words(converted)}\n"
+    :missing(missing) if question.part.place is :placed(_) =>
+      "lost {heading} {missing_words(missing)}\n"
+    :missing(missing) => "lost {heading} unplaced {missing_words(missing)}\n"
   }
 }
 

@@ -78,3 +78,8 @@ expect parse_command(each("ride bolt belt cam", "forget", "forget a b")) fails :
 expect parse_command(each("ride bolt é cam 7 1 0 0 0 0 0 1", "forget é")) fails :bad_name
 expect parse_command("ride bolt belt cam soon 1 0 0 0 0 0 1") fails :bad_time
 expect parse_command("ride bolt belt cam 7") fails :bad_pose
+
+expect parse_command("where bolt 7") == :ask("bolt", 7)
+expect parse_command(each("where", "where bolt", "where bolt 7 8")) fails :bad_command
+expect parse_command("where é 7") fails :bad_name
+expect parse_command(each("where bolt -1", "where bolt 9223372036854775808")) fails :bad_time

@@ -1,52 +1,54 @@
 // One subscriber, and the answers that it's owed.
-import ./convert { Missing, Outcome }
+import ./convert { Missing }
+import ./history { Time }
+import ./parts { Part }
+import ./request { Answer, Id, Question, Request }
 import ./sighting { Sighting }
 import ./tree { Name, Tree }
 
 const max_held = 512
 const max_unsent = 10_000
 
-pub data Answer { sighting: Frozen<Sighting>, outcome: Outcome }
-
-// A sighting that waits, and what it waits for.
-pub data Held { sighting: Frozen<Sighting>, missing: Missing }
+// A sighting or a question that waits, and what it waits for.
+pub data Held { request: Request, missing: Missing }
 
 pub type Subscriber {
   pub readonly frame: Name,
   pub readonly held: List<Held> = [],
   pub readonly outbox: List<Answer> = [],
-  pub readonly is_closed: Bool = false,  // It takes no more sightings, and holds none.
+  pub readonly is_closed: Bool = false,  // It takes no more requests, and holds none.
+  pub readonly asked: Int = 0,           // how many of its questions it has accepted
   // The numbers of the sightings that it has accepted, and the answers that were taken for sending.
   pub readonly accepted: ProofOnly<List<Int>> = proof_only([]),
   pub readonly taken: ProofOnly<List<Answer>> = proof_only([]),
 }
-  // Each accepted sighting is in just one place, and no other sighting is anywhere.
-  claim every number: Int {
-    @accepted.count_of(number)
-      == held_count(@held, number) + answer_count(@outbox, number) + answer_count(@taken, number)
+  // Each accepted request is in just one place, and no other request is anywhere.
+  claim every id: Id {
+    accepted_count(@accepted, @asked, id)
+      == held_count(@held, id) + answer_count(@outbox, id) + answer_count(@taken, id)
   }
+  claim @asked >= 0
   claim if @is_closed { @held.is_empty() }
-  claim every held in @held { not is_final(:missing(held.missing)) }
+  claim every held in @held { not is_final(held.notice()) }
   claim @held.size <= max_held and @held.size + @outbox.size <= max_held + max_unsent
 
-pub spec fn held_count(held: [Held], number: Int) -> Int {
-  held.count(it => it.sighting.number == number)
+spec fn accepted_count(sightings: [Int], asked: Int, id: Id) -> Int {
+  match id {
+    :sighting(number) => sightings.count_of(number)
+    :question(number) => if 1 <= number <= asked { 1 } else { 0 }
+  }
 }
 
-pub spec fn answer_count(answers: [Answer], number: Int) -> Int {
-  answers.count(it => it.sighting.number == number)
+pub spec fn held_count(held: [Held], id: Id) -> Int { held.count(it => it.request.id() == id) }
+
+pub spec fn answer_count(answers: [Answer], id: Id) -> Int {
+  answers.count(it => it.request.id() == id)
 }
 
-pub spec fn Held.is_true(self, tree: Tree, viewer: Name) -> Bool {
-  @sighting.has_outcome(tree, viewer, :missing(@missing))
-}
+pub spec fn Held.is_true(self, tree: Tree, viewer: Name) -> Bool { @notice().is_true(tree, viewer) }
 
 pub spec fn Subscriber.has_true_holds(self, tree: Tree) -> Bool {
   every held in @held { held.is_true(tree, @frame) }
-}
-
-pub spec fn Answer.is_true(self, tree: Tree, viewer: Name) -> Bool {
-  @sighting.has_outcome(tree, viewer, @outcome)
 }
 
 // Each answer in the outbox was in the same place in `earlier`, or else is new and passes `test`.
@@ -57,43 +59,65 @@ pub spec fn only_adds(earlier: [Answer], outbox: [Answer], test: fn(Answer) -> B
 }
 
 // Whether waiting for more samples would be of no use.
-spec fn is_final(outcome: Outcome) -> Bool {
-  outcome is :converted(_) | :missing(:no_sample(_, _, :too_old | :gap))
+spec fn is_final(answer: Answer) -> Bool {
+  answer.outcome is :converted(_) | :missing(:no_sample(_, _, :too_old | :gap))
+    or (answer.request is :question(question) and question.part.place is :unplaced(_))
 }
 
-spec fn is_among(sighting: Frozen<Sighting>, held: [Held]) -> Bool {
-  any one in held { identical(one.sighting, sighting) }
+spec fn is_among(request: Request, held: [Held]) -> Bool {
+  any one in held { identical(one.request, request) }
 }
 
-// It has the same sightings as it had `earlier`. Those that were held still are, unless their
+spec fn follows_one_of(request: Request, held: [Held], tree: Tree) -> Bool {
+  any one in held { request.follows(one.request, tree) }
+}
+
+// It has the same requests as it had `earlier`. Those that were held still are, unless their
 // outcome is final or `is_over` picks them.
 pub spec fn Subscriber.carries_on(
   self,
   earlier: Subscriber,
-  is_over: fn(Sighting) -> Bool,
+  tree: Tree,
+  is_over: fn(Request) -> Bool,
 ) -> Bool {
   @frame == earlier.frame
     and @accepted == earlier.accepted
+    and @asked == earlier.asked
     and @is_closed == earlier.is_closed
-    and (every held in @held { is_among(held.sighting, earlier.held) })
+    and (every held in @held { follows_one_of(held.request, earlier.held, tree) })
     and only_adds(earlier.outbox, @outbox, answer => {
-      is_among(answer.sighting, earlier.held)
-        and (is_final(answer.outcome) or is_over(answer.sighting))
+      follows_one_of(answer.request, earlier.held, tree)
+        and (is_final(answer) or is_over(answer.request))
     })
 }
 
-// The sighting is held, unless its outcome is final or there's no room. Only a subscriber that's
-// too far behind is closed instead.
+// Only a subscriber that's too far behind is closed, in place of taking the sighting.
 pub spec fn Subscriber.was_offered(self, earlier: Subscriber, sighting: Frozen<Sighting>) -> Bool {
-  if earlier.is_closed or earlier.outbox.size >= max_unsent { return @was_closed(earlier) }
+  if earlier.is_behind() { return @was_closed(earlier) }
+  @asked == earlier.asked
+    and @has_added(earlier, true, request => identical(request, :sighting(sighting)))
+}
 
+pub spec fn Subscriber.is_behind(self) -> Bool { @is_closed or @outbox.size >= max_unsent }
+
+// It has one more request, which passes `test`. That's held, unless its outcome is final, there's
+// no room or it can't wait.
+pub spec fn Subscriber.has_added(
+  self,
+  earlier: Subscriber,
+  can_wait: Bool,
+  test: fn(Request) -> Bool,
+) -> Bool {
   is_held = @held.last() is some(last)
-    and identical(@held, earlier.held + [Held { sighting, missing: last.missing }])
+    and test(last.request)
+    and identical(@held, earlier.held + [last])
     and identical(@outbox, earlier.outbox)
+    and can_wait
   is_answered = @outbox.last() is some(last)
-    and identical(@outbox, earlier.outbox + [Answer { sighting, outcome: last.outcome }])
+    and test(last.request)
+    and identical(@outbox, earlier.outbox + [last])
     and identical(@held, earlier.held)
-    and (is_final(last.outcome) or earlier.held.size == max_held)
+    and (is_final(last) or earlier.held.size == max_held or not can_wait)
   @frame == earlier.frame and not @is_closed and (is_held or is_answered)
 }
 
@@ -101,7 +125,8 @@ pub spec fn Subscriber.was_closed(self, earlier: Subscriber) -> Bool {
   @is_closed
     and @frame == earlier.frame
     and @accepted == earlier.accepted
-    and only_adds(earlier.outbox, @outbox, answer => is_among(answer.sighting, earlier.held))
+    and @asked == earlier.asked
+    and only_adds(earlier.outbox, @outbox, answer => is_among(answer.request, earlier.held))
 }
 
 pub fn Subscriber.new(frame: Name) -> Subscriber { Subscriber { frame } }
@@ -119,13 +144,32 @@ pub fn Subscriber.offer(edit self, tree: Tree, sighting: Frozen<Sighting>) {
 
   if @outbox.size >= max_unsent { @close() }
   if @is_closed { return }
-  answer_or_hold(edit @outbox, edit @held, sighting, sighting.convert(tree, @frame))
+  answer_or_hold(edit @outbox, edit @held, Request.sighting(sighting).answer(tree, @frame))
   @accepted = proof_only(@accepted + [sighting.number])
 }
 
-// Tries again to convert each held sighting that `is_affected` picks.
+// Takes a question about the part, and returns its number. Returns none if the numbers have run
+// out, or if the subscriber is too far behind, which closes it as a sighting would.
+pub fn Subscriber.ask(
+  edit self,
+  tree: Tree,
+  part: Part,
+  time: Time,
+  deadline: MonotonicTime,
+  can_wait: Bool,
+) -> Int? {
+  if @outbox.size >= max_unsent { @close() }
+  if @is_closed { return none }
+  @asked = try @asked.checked_add(1)
+  question = Frozen.of(Question { number: @asked, time, deadline, part })
+  answer = Request.question(question).answer(tree, @frame)
+  if can_wait { answer_or_hold(edit @outbox, edit @held, answer) } else { @outbox.push(answer) }
+  @asked
+}
+
+// Tries again to answer each held request that `is_affected` picks.
 pub fn Subscriber.retry(edit self, tree: Tree, is_affected: fn(Held) -> Bool) {
-  claim @carries_on(old self, _ => false)
+  claim @carries_on(old self, tree, _ => false)
   claim if every held in old @held { is_affected(held) or held.is_true(tree, @frame) } {
     @has_true_holds(tree)
   }
@@ -138,38 +182,33 @@ pub fn Subscriber.retry(edit self, tree: Tree, is_affected: fn(Held) -> Bool) {
     invariant is_split(@held, @outbox, waiting[..i], old @outbox)
 
     if is_affected(held) {
-      answer_or_hold(edit @outbox, edit @held, held.sighting, held.sighting.convert(tree, @frame))
+      answer_or_hold(edit @outbox, edit @held, held.request.answer(tree, @frame))
     } else {
       @held.push(held)
     }
   }
 }
 
-// Each sighting of `reviewed` is either held again, or has one answer after those in `earlier`.
+// Each request of `reviewed` is either held again, or has one answer after those in `earlier`.
 spec fn is_split(held: [Held], outbox: [Answer], reviewed: [Held], earlier: [Answer]) -> Bool {
   held.size <= reviewed.size
     and held.size + outbox.size == reviewed.size + earlier.size
-    and every number: Int {
-      held_count(held, number) + answer_count(outbox, number)
-        == held_count(reviewed, number) + answer_count(earlier, number)
+    and every id: Id {
+      held_count(held, id) + answer_count(outbox, id)
+        == held_count(reviewed, id) + answer_count(earlier, id)
     }
 }
 
-// Answers the sighting, or holds it if a later sample may still complete its path.
-fn answer_or_hold(
-  edit outbox: List<Answer>,
-  edit held: List<Held>,
-  sighting: Frozen<Sighting>,
-  outcome: Outcome,
-) {
-  if outcome is :missing(missing) and missing.may_arrive() and held.size < max_held {
-    held.push(Held { sighting, missing })
+// Gives the answer, or holds its request if a later sample may still complete its path.
+fn answer_or_hold(edit outbox: List<Answer>, edit held: List<Held>, take answer: Answer) {
+  if answer.may_wait() and answer.outcome is :missing(missing) and held.size < max_held {
+    held.push(Held { request: answer.request, missing })
   } else {
-    outbox.push(Answer { sighting, outcome })
+    outbox.push(answer)
   }
 }
 
-// Answers each held sighting that `is_over` picks with a notice.
+// Answers each held request that `is_over` picks with a notice.
 pub fn Subscriber.give_up(edit self, is_over: fn(Held) -> Bool) {
   claim only_adds(old @outbox, @outbox, answer => {
     any held in old @held { is_over(held) and identical(answer, held.notice()) }
@@ -180,7 +219,8 @@ pub fn Subscriber.give_up(edit self, is_over: fn(Held) -> Bool) {
     any earlier in old @held { identical(held, earlier) }
   }
 
-  claim @accepted == old @accepted and @is_closed == old @is_closed and @frame == old @frame
+  claim @accepted == old @accepted and @asked == old @asked
+  claim @is_closed == old @is_closed and @frame == old @frame
 
   waiting = replace(edit @held, [])
   for i, held in waiting {
@@ -195,10 +235,10 @@ pub fn Subscriber.close(edit self) {
   @is_closed = true
 }
 
-fn Held.notice(self) -> Answer { Answer { sighting: @sighting, outcome: :missing(@missing) } }
+fn Held.notice(self) -> Answer { Answer { request: @request, outcome: :missing(@missing) } }
 
 pub fn Subscriber.next_deadline(self) -> MonotonicTime? {
-  @held.map(held => held.sighting.deadline).min()
+  @held.map(held => held.request.deadline()).min()
 }
 
 // Answers to be sent. If `is_last` is set, no more will follow.
@@ -207,9 +247,11 @@ pub data Batch { answers: List<Answer>, is_last: Bool }
 pub fn Subscriber.take_answers(edit self) -> Batch {
   claim identical(result.answers, old @outbox) and identical(@taken, old @taken + result.answers)
 
-  // By the last batch, each accepted sighting has had its answer.
+  // By the last batch, each accepted request has had its answer.
   claim if result.is_last {
-    every number: Int { answer_count(@taken, number) == @accepted.count_of(number) }
+    every id: Id {
+      answer_count(@taken, id) == accepted_count(@accepted, @asked, id)
+    }
   }
 
   @taken = proof_only(@taken + @outbox)

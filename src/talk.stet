@@ -4,7 +4,7 @@ import tasks
 import server/listener
 import ./hub { Hub, SubscriberId }
 import ./protocol { Command, Malformed }
-import ./subscriber { Answer }
+import ./request { Answer }
 
 const max_line_size = 1024
 const answers_per_write = 256
@@ -138,6 +138,17 @@ fn run_command(command: Command, edit subscription: Subscription?) -> Text {
       :out_of_numbers => "error out_of_numbers\n"
     }
     :forget(label) => if Hub.forget(label) { "ok\n" } else { "error no_part\n" }
+    :ask(label, time) => {
+      id = subscription?.id else return "error not_subscribed\n"
+      match Hub.ask(id, label, time, Clock.monotonic()) {
+        :accepted(number) => "ok {number}\n"
+        :not_subscribed => "error not_subscribed\n"
+        :no_part => "error no_part\n"
+        :too_early => "error too_early\n"
+        :out_of_numbers => "error out_of_numbers\n"
+        :cut_off => fail TooSlow {}  // An `ok` would promise an answer that can't be queued.
+      }
+    }
     :subscribe(frame) => {
       if subscription is not none { return "error already_subscribed\n" }
       id = Hub.subscribe(frame) else return "error too_many_subscribers\n"
