@@ -659,3 +659,100 @@ test "an arm finds a part where the belt has taken it, and nobody else is told" 
     expect ask("bolt 150000") == "ok 2\nfound 2 bolt belt 150000 {at(-1.0)}\n"
   })
 }
+
+test "a part turns with a turntable" {
+  with_belt("10m", () => {
+    quarter_turn = "0 0 0.707106781 0.707106781"
+    _ = tell("move table floor 0 {at(0.0)}") + tell("move table floor 100000 0 0 0 {quarter_turn}")
+    expect tell("ride cup table cam 0 {at(0.0)}") == "ok 1\n"
+    _ = receive("gripper")
+    expect ask("cup 100000") == "ok 1\nfound 1 cup table 100000 -3 1 0 {quarter_turn}\n"
+  })
+}
+
+test "a question waits for its ride, even if the part is forgotten" {
+  with_belt("10m", () => {
+    expect ride(250000) + ask("bolt 300000") == "ok 1\nok 1\n"
+    expect tell("forget bolt") + tell("move gripper floor 300000 {at(2.5)}") == "ok\nok\n"
+    expect receive("gripper") == "seen 1 bolt cam 250000 {at(-1.25)}\n"
+    expect tell("move belt floor 300000 {at(1.5)}") == "ok\n"
+    expect receive("gripper") == "found 1 bolt belt 300000 {at(-1.0)}\n"
+    expect ask("bolt 300000") == "error no_part\n"
+  })
+}
+
+// The bolt has a place from its first ride, and the belt is late for its second.
+fn ride_ahead_of_belt() {
+  expect ride(50000) + tell("move gripper floor 300000 {at(2.5)}") + ride(250000)
+    == "ok 1\nok\nok 2\n"
+  expect receive("gripper").count("seen") == 2
+}
+
+test "a ride that falls in a gap is unplaced, and the one before it isn't used" {
+  with_belt("10m", () => {
+    ride_ahead_of_belt()
+    expect ask("bolt 300000") == "ok 1\n"
+    expect tell("move belt floor 400000 {at(2.0)}") == "ok\n"
+    expect receive("gripper") == "lost 1 bolt belt 300000 unplaced gap belt floor\n"
+  })
+}
+
+test "with no hold, a ride whose link is late is unplaced at once, and for good" {
+  with_belt("0s", () => {
+    ride_ahead_of_belt()
+    expect ask("bolt 300000") == "ok 1\nlost 1 bolt belt 300000 unplaced late belt floor\n"
+    expect tell("move belt floor 300000 {at(1.5)}") == "ok\n"
+    expect ask("bolt 300000") == "ok 2\nlost 2 bolt belt 300000 unplaced late belt floor\n"
+  })
+}
+
+test "a place outlasts the links and samples that it came from" {
+  with_belt("10m", () => {
+    expect ride(50000) + tell("unlink cam") == "ok 1\nok\n"
+    samples = List.filled_by(4096, i => "move belt floor {200001 + i} {at(1.0)}\n")
+    expect send("cell", samples.join("")) == "ok\n".repeat(4096)
+    expect tell("move gripper floor 300000 {at(2.5)}") == "ok\n"
+    _ = receive("gripper")
+    expect ask("bolt 204096") == "ok 1\nfound 1 bolt belt 204096 {at(-0.5)}\n"
+    expect ask("bolt 150000") == "ok 2\nlost 2 bolt belt 150000 too_old belt floor\n"
+  })
+}
+
+test "a part moves into the gripper, and an earlier ride can't put it back" {
+  with_belt("10m", () => {
+    expect ride(50000) + tell("ride bolt gripper gripper 200000 {at(0.1)}") == "ok 1\nok 2\n"
+    _ = receive("gripper")
+    expect ride(150000) + receive("gripper") == "error out_of_order\n"
+    expect ask("bolt 199999") == "error too_early\n"
+    expect ask("bolt 900000") == "ok 1\nfound 1 bolt gripper 900000 {at(0.1)}\n"
+
+    expect tell("ride bolt gripper gripper 200000 {at(0.2)}") == "ok 3\n"
+    _ = receive("gripper")
+    expect ask("bolt 200000") == "ok 2\nfound 2 bolt gripper 200000 {at(0.2)}\n"
+  })
+}
+
+test "a question needs a subscription and a part, and nothing is predicted for it" {
+  with_belt("10m", () => {
+    expect tell("where bolt 0") == "error not_subscribed\n"
+    expect ask("bolt 0") + tell("forget bolt") == "error no_part\nerror no_part\n"
+    expect ride(50000) == "ok 1\n"
+    _ = receive("gripper")
+    expect ask("bolt 200001") == "ok 1\n"
+    expect ask("bolt soon") == "lost 1 bolt belt 200001 late belt floor\nbye bad_time\n"
+  })
+}
+
+test "the 4,097th part drops the one whose last ride came longest ago" {
+  set_time_limit(120s)
+  with_belt("10m", () => {
+    numbers = List.filled_by(4096, i => i + 1) + [1, 4097]
+    rides = numbers.map(number => "ride p{number} belt belt 0 {at(0.0)}\n")
+    expect send("cell", rides.join("")).count("ok") == 4098
+    expect receive("gripper").count("seen") == 4098
+    expect ask("p2 0") == "error no_part\n"
+    for i, label in ["p1", "p3", "p4097"] {
+      expect ask("{label} 0") == "ok {i + 1}\nfound {i + 1} {label} belt 0 {at(-3.0)}\n"
+    }
+  })
+}
