@@ -244,3 +244,16 @@ test "a held sighting gets its notice as soon as a link on its path forgets its 
   expect broker.take_lines(id) == "missing 1 part belt 1 too_old belt floor\n"
   expect broker.next_deadline() is none
 }
+
+test "questions count toward the unsent answers, and one too many cuts off its asker" {
+  var broker = new(1s, 100ms)
+  now = Clock.monotonic()
+  expect broker.ride("bolt", "arm", "arm", helpers.sample(0), now) == :published(1)
+  id = broker.subscribe("arm") else panic("no room")
+  for number in 1..=10_000 { expect broker.ask(id, "bolt", 0, now) == :accepted(number) }
+
+  expect broker.ask(id, "bolt", 0, now) == :cut_off
+  batch = broker.take_answers(id)
+  expect batch.is_last and batch.answers.size == 10_000
+  expect broker.ask(id, "bolt", 0, now) == :cut_off
+}

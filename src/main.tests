@@ -756,3 +756,142 @@ test "the 4,097th part drops the one whose last ride came longest ago" {
     }
   })
 }
+
+test "a ride waits for just the hold with no subscribers, and outlasts its connection" {
+  (pause, answer) = each(
+    (9s, "found 1 bolt belt 10 {at(5.0)}"),
+    (11s, "lost 1 bolt belt 10 unplaced unlinked floor belt"),
+  )
+  with_server(() => {
+    expect tell("ride bolt belt floor 10 {at(5.0)}") == "ok 1\n"
+    close("cell")
+    wait(pause)
+    _ = move("belt", "belt floor 10", 2)
+    subscribe("floor")
+    expect send("floor", "where bolt 10\n") == "ok 1\n{answer}\n"
+  })
+}
+
+test "a question stops waiting when its ride does" {
+  with_belt("10s", () => {
+    ride_ahead_of_belt()
+    wait(5s)
+    expect ask("bolt 300000") + tell("forget bolt") == "ok 1\nok\n"
+    wait(5s)
+    expect receive("gripper") == "lost 1 bolt belt 300000 unplaced late belt floor\n"
+  })
+}
+
+test "a question has one hold in all, for its ride and then for its own links" {
+  with_belt("10s", () => {
+    ride_ahead_of_belt()
+    wait(4s)
+    expect ask("bolt 900000") == "ok 1\n"
+    wait(4s)
+    expect tell("move belt floor 300000 {at(1.5)}") == "ok\n"
+    wait(4s)
+    expect receive("gripper") == ""  // This takes a second.
+    wait(1s)
+    expect receive("gripper") == "lost 1 bolt belt 900000 late belt floor\n"
+  })
+}
+
+test "a question's hold ends when nothing else is waiting" {
+  with_belt("10s", () => {
+    _ = ride(50000) + receive("gripper")
+    expect ask("bolt 200001") == "ok 1\n"
+    wait(10s)
+    expect receive("gripper") == "lost 1 bolt belt 200001 late belt floor\n"
+  })
+}
+
+test "with no hold, neither a ride nor a question waits for a sample that's right behind it" {
+  with_belt("0s", () => {
+    _ = tell("move gripper floor 300000 {at(2.5)}") + ride(50000)
+    _ = tell("ride nut belt cam 210000 {at(0.25)}\nmove belt floor 210000 {at(1.0)}")
+    _ = receive("gripper")
+    expect ask("nut 210000") == "ok 1\nlost 1 nut belt 210000 unplaced late belt floor\n"
+    expect ask("bolt 220000\nmove belt floor 220000 {at(1.0)}")
+      == "ok 2\nlost 2 bolt belt 220000 late belt floor\nok\n"
+  })
+}
+
+test "questions share a subscriber's holds with sightings, and rides use none" {
+  with_belt("10m", () => {
+    ride_ahead_of_belt()
+    _ = send("cell", "see nut belt 300000 {at(0.0)}\n".repeat(510))
+    expect ask("bolt 300000") + ask("bolt 300000") == "ok 1\nok 2\n"
+    expect ask("bolt 300000") == "ok 3\nlost 3 bolt belt 300000 unplaced late belt floor\n"
+    expect tell("see nut belt 300000 {at(0.0)}") == "ok 513\n"
+    expect receive("gripper") == "missing 513 nut belt 300000 late belt floor\n"
+
+    // The ride itself went on waiting.
+    _ = tell("move belt floor 300000 {at(1.5)}")
+    expect receive("gripper").lines().filter(line => not line.starts_with("seen"))
+      == ["found 1 bolt belt 300000 {at(-1.0)}", "found 2 bolt belt 300000 {at(-1.0)}"]
+    expect ask("bolt 300000") == "ok 4\nfound 4 bolt belt 300000 {at(-1.0)}\n"
+  })
+}
+
+test "a shutdown answers a question with what its ride lacks by then" {
+  with_belt("10m", () => {
+    ride_ahead_of_belt()
+    expect ask("bolt 300000") + tell("unlink cam") == "ok 1\nok\n"
+    send_sigterm()
+    expect receive("gripper")
+      == "lost 1 bolt belt 300000 unplaced unlinked cam floor\nbye shutting_down\n"
+  })
+}
+
+test "a subscriber gets none of the questions of the one whose place it took" {
+  with_belt("10m", () => {
+    ride_ahead_of_belt()
+    expect ask("bolt 300000") == "ok 1\n"
+    close("gripper")
+    wait(1s)
+    subscribe("floor")
+    _ = tell("move belt floor 300000 {at(1.5)}")
+    expect send("floor", "where bolt 300000\n") == "ok 1\nfound 1 bolt belt 300000 {at(1.5)}\n"
+  })
+}
+
+test "a subscriber that's cut off as it asks gets an answer for just the questions with an ok" {
+  set_time_limit(120s)
+  with_server(() => {
+    _ = tell("ride bolt arm arm 0 {at(0.0)}")
+    subscribe("arm")
+
+    // It reads nothing, so the broker stalls in sending with some of these lines still to run.
+    expect write_bytes("arm", "where bolt 0\n".repeat(4000), 0s).bytes() == ""
+    for _ in 0..11 {
+      _ = send("camera", "see part arm 5 {at(0.0)}\n".repeat(1000))
+    }
+
+    text = send_last("arm", "")
+    expect text.lines().last() == "bye too_slow"
+    expect 0 < text.count("ok") < 4000 and text.count("ok") == text.count("found")
+  })
+}
+
+test "when two arms ask as the belt reports and the part is replaced, each gets its one answer" {
+  with_belt("10m", () => {
+    ride_ahead_of_belt()
+    subscribe("floor")
+    lines = [
+      ("gripper", "where bolt 300000"),
+      ("floor", "where bolt 300000"),
+      ("belt", "move belt floor 300000 {at(1.5)}"),
+      ("cell", "ride bolt gripper gripper 300000 {at(0.0)}"),
+    ]
+    replies = simulate(only: [], () => tasks.map(lines, ((name, line)) => send(name, "{line}\n")))
+    for i, (frame, on_belt, in_gripper) in [("gripper", -1.0, 0.0), ("floor", 1.5, 2.5)] {
+      // Any answer that was still held would come before the goodbye.
+      heard = replies[i] + send(frame, "wave\n")
+      [reply, answer, goodbye] =
+        heard.lines().filter(line => not line.starts_with("seen")) else panic("{heard}")
+      expect reply == "ok 1" and goodbye == "bye bad_command"
+      expect answer == "found 1 bolt belt 300000 {at(on_belt)}"
+        or answer == "found 1 bolt gripper 300000 {at(in_gripper)}"
+    }
+  })
+}
