@@ -9,6 +9,7 @@ const hold_ms = 30
 
 // With so few frames and times, steps often meet.
 type Frame = a | b | c | d | e
+type Label = bolt | nut
 type Tick = Int where 0 <= it <= 8
 type Shift = Int where -4 <= it <= 4
 
@@ -27,18 +28,52 @@ type Step =
   | advance(child: Frame, ticks: Tick, place: Place)  // another sample for a link that exists
   | unlink(Frame)
   | see(Frame, Tick, Place)
+  | ride(label: Label, carrier: Frame, frame: Frame, time: Tick, place: Place)
+  | forget(Label)
+  | ask(viewer: Frame, label: Label, time: Tick)
   | wait(Tick)
   | subscribe(Frame)
   | leave(Frame)
 
 // A sighting that a subscriber hasn't had its answer to.
-data Debt { viewer: Frame, number: Int, frame: Frame, time: Int, place: Place, deadline_ms: Int }
+data Debt {
+  viewer: Frame,
+  number: Int,
+  label: Text,
+  frame: Frame,
+  time: Int,
+  place: Place,
+  deadline_ms: Int,
+}
+
+// Two poses are the same if they put three corners of a triangle in the same places.
+const corners: [Point; 3] = [[0.0, 0.0, 0.0], [1.0, 0.0, 0.0], [0.0, 1.0, 0.0]]
+
+// A ride's place is where its corners are on the carrier.
+type Fate = waiting | placed(List<Point>) | unplaced(reason: Text)
+
+data Trip {
+  label: Label,
+  carrier: Frame,
+  frame: Frame,
+  time: Int,
+  place: Place,
+  deadline_ms: Int,
+  fate: Fate = :waiting,
+}
+
+// A question that hasn't had its answer. `trip` is an index into the run's trips.
+data Inquiry { viewer: Frame, number: Int, trip: Int, time: Int, deadline_ms: Int }
 
 type Run {
   broker: Broker,
   cell: Cell,
   viewers: Map<Frame, SubscriberId> = Map(),
   debts: List<Debt> = [],
+  trips: List<Trip> = [],  // every ride that was ever accepted
+  last_trips: Map<Label, Int> = Map(),
+  inquiries: List<Inquiry> = [],
+  question_counts: Map<Frame, Int> = Map(),
   sighting_count: Int = 0,
   start: MonotonicTime,
   now_ms: Int = 0,
@@ -71,13 +106,51 @@ fn Run.report(edit self, child: Frame, parent: Name, is_fixed: Bool, time: Int, 
   expect (refusal.map(protocol.refusal_line) else "ok\n") == @cell.report(report)
 }
 
-fn Run.see(edit self, frame: Frame, time: Int, place: Place) {
+// Returns the new sighting's number.
+fn Run.owe_everyone(edit self, label: Str, frame: Frame, time: Int, place: Place) -> Int {
   @sighting_count += 1
-  number = @sighting_count
-  expect @broker.publish("part", frame.name, Sample { time, pose: place.pose() }, @now()) == number
+  (number, deadline_ms) = (@sighting_count, @now_ms + hold_ms)
   for viewer in @viewers.keys() {
-    @debts.push(Debt { viewer, number, frame, time, place, deadline_ms: @now_ms + hold_ms })
+    @debts.push(Debt { viewer, number, label, frame, time, place, deadline_ms })
   }
+
+  number
+}
+
+fn Run.see(edit self, frame: Frame, time: Int, place: Place) {
+  number = @owe_everyone("part", frame, time, place)
+  expect @broker.publish("part", frame.name, Sample { time, pose: place.pose() }, @now()) == number
+}
+
+fn Run.ride(edit self, trip: Trip) {
+  sample = Sample { time: trip.time, pose: trip.place.pose() }
+  reply = @broker.ride(trip.label.name, trip.carrier.name, trip.frame.name, sample, @now())
+  if @last_trips.get(trip.label) is some(last) and trip.time < @trips[last].time {
+    expect reply == :out_of_order
+    return
+  }
+
+  expect reply == :published(@owe_everyone(trip.label.name, trip.frame, trip.time, trip.place))
+  @last_trips[trip.label] = @trips.size
+  @trips.push(trip)
+}
+
+fn Run.ask(edit self, viewer: Frame, label: Label, time: Int) {
+  reply = @broker.ask(@viewers.get(viewer) else return, label.name, time, @now())
+  trip = @last_trips.get(label) else {
+    expect reply == :no_part
+    return
+  }
+
+  if time < @trips[trip].time {
+    expect reply == :too_early
+    return
+  }
+
+  @question_counts.increment(viewer)
+  number = @question_counts[viewer]
+  expect reply == :accepted(number)
+  @inquiries.push(Inquiry { viewer, number, trip, time, deadline_ms: @now_ms + hold_ms })
 }
 
 fn Run.step(edit self, step: Step) {
@@ -90,6 +163,11 @@ fn Run.step(edit self, step: Step) {
     }
     :unlink(child) => expect @broker.unlink(child.name) == @cell.unlink(child.name)
     :see(frame, time, place) => @see(frame, time, place)
+    :ride(label, carrier, frame, time, place) =>
+      @ride(Trip { label, carrier, frame, time, place, deadline_ms: @now_ms + hold_ms })
+    :forget(label) =>
+      expect @broker.forget(label.name) == (@last_trips.swap_remove(label) is not none)
+    :ask(viewer, label, time) => @ask(viewer, label, time)
     :wait(ticks) => {
       @now_ms += 5 * ticks
       @broker.expire(@now())
@@ -101,6 +179,8 @@ fn Run.step(edit self, step: Step) {
     :leave(viewer) => {
       @broker.unsubscribe(@viewers.swap_remove(viewer) else return)
       @debts.retain(debt => debt.viewer != viewer)
+      @inquiries.retain(inquiry => inquiry.viewer != viewer)
+      @question_counts.swap_remove(viewer)
     }
   }
 }
@@ -109,46 +189,109 @@ fn Run.notice(self, debt: Debt) -> Text? {
   @cell.notice(debt.frame.name, debt.viewer.name, debt.time)
 }
 
-fn Run.is_due(self, debt: Debt) -> Bool {
-  notice = @notice(debt) else return true
-  notice.starts_with("too_old") or notice.starts_with("gap") or debt.deadline_ms <= @now_ms
+fn Run.is_over(self, notice: Text?, deadline_ms: Int) -> Bool {
+  reason = notice else return true
+  reason.starts_with("too_old") or reason.starts_with("gap") or deadline_ms <= @now_ms
 }
 
-fn Run.check_answer(self, debt: Debt, answer: Answer) {
-  :converted(converted) = answer.outcome else {
-    heading = "missing {debt.number} part {debt.frame.name} {debt.time}"
-    expect @notice(debt).map(it => "{heading} {it}\n") == protocol.answer_line(answer)
-    return
-  }
+fn Run.is_due(self, debt: Debt) -> Bool { @is_over(@notice(debt), debt.deadline_ms) }
 
-  // Two poses are the same if they put three corners of a triangle in the same places.
-  corners: [Point; 3] = [[0.0, 0.0, 0.0], [1.0, 0.0, 0.0], [0.0, 1.0, 0.0]]
-  for corner in corners {
-    seen = debt.place.in_model().outward(corner)
-    [x, y, z] = @cell.carry(seen, debt.frame.name, debt.viewer.name, debt.time)
+fn Place.corners(self) -> List<Point> { corners.map(corner => @in_model().outward(corner)) }
+
+fn Run.carry(self, points: [Point], from: Frame, to: Frame, time: Int) -> List<Point> {
+  points.map(point => @cell.carry(point, from.name, to.name, time))
+}
+
+fn check_pose(converted: Pose, expected: [Point]) {
+  for i, corner in corners {
+    [x, y, z] = expected[i]
     error = converted.transform_point(vec3(corner[0], corner[1], corner[2])) - vec3(x, y, z)
     expect error.length() < 1e-9
   }
 }
 
-fn Id.number(self) -> Int {
+fn Run.check_answer(self, debt: Debt, answer: Answer) {
+  :converted(converted) = answer.outcome else {
+    heading = "missing {debt.number} {debt.label} {debt.frame.name} {debt.time}"
+    expect @notice(debt).map(it => "{heading} {it}\n") == protocol.answer_line(answer)
+    return
+  }
+
+  check_pose(converted, @carry(debt.place.corners(), debt.frame, debt.viewer, debt.time))
+}
+
+fn Run.fate(self, trip: Trip) -> Fate {
+  if trip.fate is not :waiting { return trip.fate }
+  notice = @cell.notice(trip.frame.name, trip.carrier.name, trip.time)
+  if not @is_over(notice, trip.deadline_ms) { return :waiting }
+  if notice is some(reason) { return :unplaced(reason) }
+  :placed(@carry(trip.place.corners(), trip.frame, trip.carrier, trip.time))
+}
+
+// Returns how `lost` should end, if the ride has a place.
+fn Run.inquiry_notice(self, inquiry: Inquiry) -> Text? {
+  @cell.notice(@trips[inquiry.trip].carrier.name, inquiry.viewer.name, inquiry.time)
+}
+
+fn Run.is_inquiry_due(self, inquiry: Inquiry) -> Bool {
+  match @trips[inquiry.trip].fate {
+    :waiting => false
+    :unplaced(_) => true
+    :placed(_) => @is_over(@inquiry_notice(inquiry), inquiry.deadline_ms)
+  }
+}
+
+// When a question that's still waiting has to be looked at again.
+fn Run.inquiry_deadline(self, inquiry: Inquiry) -> Int {
+  trip = @trips[inquiry.trip]
+  if trip.fate is :waiting { trip.deadline_ms } else { inquiry.deadline_ms }
+}
+
+fn Run.check_finding(self, inquiry: Inquiry, answer: Answer) {
+  trip = @trips[inquiry.trip]
+  heading = "{inquiry.number} {trip.label.name} {trip.carrier.name} {inquiry.time}"
+  line = protocol.answer_line(answer)
+  match (trip.fate, @inquiry_notice(inquiry)) {
+    (:waiting, _) => panic("it isn't due")
+    (:unplaced(reason), _) => expect line == "lost {heading} unplaced {reason}\n"
+    (:placed(_), some(reason)) => expect line == "lost {heading} {reason}\n"
+    (:placed(points), none) => {
+      :converted(converted) = answer.outcome else panic("{line}")
+      expect line.starts_with("found {heading} ")
+      check_pose(converted, @carry(points, trip.carrier, inquiry.viewer, inquiry.time))
+    }
+  }
+}
+
+// Sightings come ahead of questions, and each kind is in the order of its numbers.
+fn Id.rank(self) -> (Int, Int) {
   match self {
-    :sighting(number) | :question(number) => number
+    :sighting(number) => (0, number)
+    :question(number) => (1, number)
   }
 }
 
 // Each subscriber has to have just the answers that are due, and no others.
 fn Run.check(edit self) {
+  @trips = @trips.map(trip => Trip { ..trip, fate: @fate(trip) })
   for viewer, id in copy @viewers {
-    answers = @broker.take_answers(id).answers.sorted_by(it => it.request.id().number())
+    answers = @broker.take_answers(id).answers.sorted_by(it => it.request.id().rank())
     due = @debts.filter(debt => debt.viewer == viewer and @is_due(debt))
-    expect answers.map(it => it.request.id()) == due.map(it => Id.sighting(it.number))
+    asked = @inquiries.filter(it => it.viewer == viewer and @is_inquiry_due(it))
+    expect answers.map(it => it.request.id())
+      == due.map(it => Id.sighting(it.number)) + asked.map(it => Id.question(it.number))
     for i, debt in due { @check_answer(debt, answers[i]) }
+
+    for i, inquiry in asked { @check_finding(inquiry, answers[due.size + i]) }
   }
 
   @debts = @debts.filter(debt => not @is_due(debt))
-  expect @broker.next_deadline().map(it => (it - @start).ms())
-    == @debts.map(it => it.deadline_ms).min()
+  @inquiries = @inquiries.filter(inquiry => not @is_inquiry_due(inquiry))
+  waiting = @last_trips.values().map(last => @trips[last]).filter(trip => trip.fate is :waiting)
+  deadlines = @debts.map(it => it.deadline_ms)
+    + waiting.map(it => it.deadline_ms)
+    + @inquiries.map(it => @inquiry_deadline(it))
+  expect @broker.next_deadline().map(it => (it - @start).ms()) == deadlines.min()
 }
 
 // By default, no step can leave a gap.
@@ -164,7 +307,7 @@ fn run(steps: [Step], max_gap: Tick = 8) {
     state.check()
   }
 
-  expect state.debts.is_empty()
+  expect state.debts.is_empty() and state.inquiries.is_empty()
 }
 
 test "the broker agrees with the model" (steps: List<Step>) { run(steps) }
@@ -208,6 +351,39 @@ test "gaps open in a linked cell as they do in the model" (
   run(setup + sightings + advances + sightings, max_gap)
 }
 
+// A round sends a ride, has every subscriber ask about it, and then lets the cell change.
+data Round {
+  label: Label,
+  carrier: Frame,
+  frame: Frame,
+  time: Tick,
+  place: Place,
+  asked_time: Tick,
+  advances: [(Frame, Tick, Place); 3],
+  pause: Tick,
+  other: Step,
+}
+
+// Random steps seldom ask about a ride while it waits, and then send what it waits for.
+test "parts ride in a linked cell as they do in the model" (
+  max_gap: Tick,
+  places: [Place; 4],
+  rounds: [Round; 4],
+) {
+  var steps = List<Step>()
+  for i, (child, parent) in joints { steps.push(:link(child, parent, false, 0, places[i])) }
+
+  for round in rounds {
+    questions = Frame.all.map(it => Step.ask(it, round.label, max(round.time, round.asked_time)))
+    steps.push(:ride(round.label, round.carrier, round.frame, round.time, round.place))
+    steps.append(questions + [:wait(round.pause / 2), round.other] + questions)
+    for (child, ticks, place) in round.advances { steps.push(:advance(child, ticks, place)) }
+  }
+
+  run(steps, max_gap)
+  run(steps)
+}
+
 // Random steps seldom give both samples of a link a turn, and then look between them.
 test "a link turns between any two hinges as the model's does" {
   first = Place { x: 1, y: 2, z: 3, hinge: each(Hinge.all), turn: 4 }
@@ -242,6 +418,23 @@ test "a held sighting gets its notice as soon as a link on its path forgets its 
 
   broker.move("belt", 4097)
   expect broker.take_lines(id) == "missing 1 part belt 1 too_old belt floor\n"
+  expect broker.next_deadline() is none
+}
+
+test "a ride is unplaced as soon as a link on its path forgets its time" {
+  var broker = new(1s, 100ms)
+  now = Clock.monotonic()
+  broker.move("arm", 0)
+  for time in 0..4096 { broker.move("belt", time) }
+
+  expect broker.ride("bolt", "belt", "arm", helpers.sample(1), now) == :published(1)
+  id = broker.subscribe("belt") else panic("no room")
+  expect broker.ask(id, "bolt", 9000, now) == :accepted(1)
+  broker.move("belt", 4096)
+  expect broker.take_lines(id) == ""
+
+  broker.move("belt", 4097)
+  expect broker.take_lines(id) == "lost 1 bolt belt 9000 unplaced too_old belt floor\n"
   expect broker.next_deadline() is none
 }
 
