@@ -895,3 +895,13 @@ test "when two arms ask as the belt reports and the part is replaced, each gets 
     }
   })
 }
+
+test "an unplaced ride names what it lacked when its hold ended" {
+  with_belt("10s", () => {
+    ride_ahead_of_belt()
+    expect tell("unlink cam") == "ok\n"
+    wait(10s)
+    expect tell("fix cam floor 0 {at(1.0)}") == "ok\n"
+    expect ask("bolt 300000") == "ok 1\nlost 1 bolt belt 300000 unplaced unlinked cam floor\n"
+  })
+}
