@@ -15,8 +15,8 @@ import ./sighting { Sighting }
 import ./subscriber { Batch, Subscriber, answer_count, held_count, only_adds }
 import ./tree { Name, Refusal, Tree, Update, differs_only_at, has_taken }
 
-// One sample may release every held sighting while all clients wait. That work is this limit times
-// the limits on held sightings and on links, so run test/load.py before raising any of them.
+// One sample may release all that's held while all clients wait. That work grows with this limit
+// and those on holds, parts and links, so run test/load.py before raising any of them.
 const max_subscribers = 32
 
 const answers_added = tasks.Notify.new()

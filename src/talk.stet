@@ -13,7 +13,8 @@ pub const options: listener.Options = listener.Options {
   read_timeout: 60s,
   request_read_timeout: 60s,
   shutdown_timeout: 4s,
-  limits: tasks.Limits { cpu: :per_slice(10s), memory: 16 << 20 },  // A full outbox fits.
+  // A full outbox fits, and so does the sample that releases the most rides and questions.
+  limits: tasks.Limits { cpu: :per_slice(25s), memory: 16 << 20 },
 }
 
 // However the connection ends, even in a panic, this is dropped, and that runs the cleanup.

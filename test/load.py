@@ -111,7 +111,7 @@ def burst():
             assert answers == [answer(i + 1) for i in range(len(answers))]
 
 
-def crowd(camera_count, arm_count, frame):
+def crowd(camera_count, arm_count, frame, command="see p"):
     """Cameras that all send at once don't get a subscriber cut off before it has had a turn."""
     count = 12_800  # The answers beyond 10,000 fit in a socket, however slowly this script reads.
     answer = {
@@ -125,7 +125,7 @@ def crowd(camera_count, arm_count, frame):
         for camera in cameras:
             camera.tell([f"move belt arm 0 0 0 0 {UNTURNED}"])
 
-        lines = f"see p {frame} 5 0 0 0 {UNTURNED}\n".encode() * (count // camera_count)
+        lines = f"{command} {frame} 5 0 0 0 {UNTURNED}\n".encode() * (count // camera_count)
         process.send_signal(signal.SIGSTOP)  # It then finds all the cameras' lines at once.
         for camera in cameras:
             camera.socket.sendall(lines)
@@ -198,10 +198,41 @@ def every_limit():
             assert subscriber.read(512) == expected
 
 
+def every_limit_on_parts():
+    """One sample places the most rides and answers the most questions, all on the longest path."""
+    frames = [str(i).rjust(64, "f") for i in range(257)]
+    labels = [str(i).rjust(64, "p") for i in range(4097)]
+
+    def move(i, now):
+        return f"move {frames[i + 1]} {frames[i]} {now} 1 0 0 0 0 0 1"
+
+    with broker("every limit on parts", hold="10m"):
+        robot = Client()
+        for i in range(256):
+            robot.tell([move(i, 2 * n) for n in range(4096)])
+        robot.tell([move(i, 9000) for i in range(1, 256)])
+        robot.tell([f"ride {it} {frames[256]} {frames[0]} 8998 7 0 0 {UNTURNED}" for it in labels])
+        assert robot.ask([f"forget {labels[0]}"]) == [["error", "no_part"]]
+        arms = [Client(frames[0]) for _ in range(32)]
+        for arm in arms:
+            arm.tell([f"where {label} 8999" for label in labels[1:513]])
+        start = time.monotonic()
+        robot.tell([move(0, 9000)])
+        print(f"the release of parts: {time.monotonic() - start:.1f} s")
+        expected = [
+            f"found {i} {labels[i]} {frames[256]} 8999 7 0 0 {UNTURNED}".split()
+            for i in range(1, 513)
+        ]
+        for arm in arms:
+            assert arm.read(512) == expected
+
+
 bad_options()
 working_cell()
 burst()
 for shape in product([8, 16, 32, 64, 128], [1, 3], ["arm", "belt"]):
     crowd(*shape)
+crowd(64, 3, "arm", command="ride p belt")
 half_close()
 every_limit()
+every_limit_on_parts()
