@@ -10,9 +10,9 @@ import tasks
 import ./convert { Missing, hides_no_gap, is_gap_on_path, is_outcome, stays_missing }
 import ./history { Sample, Time }
 import ./parts { Part, Parts, Ride }
-import ./request { Answer, Id, Request }
+import ./request { Answer, Id, Question, Request }
 import ./sighting { Sighting }
-import ./subscriber { Batch, Subscriber, answer_count, held_count, only_adds }
+import ./subscriber { Batch, Held, Subscriber, answer_count, counts_once, held_count, only_adds }
 import ./tree { Name, Refusal, Tree, Update, differs_only_at, has_taken }
 
 // One sample may release all that's held while all clients wait. That work grows with this limit
@@ -51,7 +51,8 @@ pub type Broker {
 }
   // A subscriber accepts an unbroken run of sightings, which reaches the latest unless it's closed.
   claim every _, subscriber in @subscribers { is_up_to_date(subscriber, @last_number) }
-  // A held sighting can't be converted yet, and what it waits for is what's missing now.
+  // Whatever waits can't be converted yet, and what it waits for is what's missing now.
+  claim @parts.has_true_waits(@tree)
   claim every _, subscriber in @subscribers { subscriber.has_true_holds(@tree) }
   // Each answer is true of the links as they stand when it's put in the outbox.
   claim every method {
@@ -68,6 +69,10 @@ pub type Broker {
     @keeps_subscribers(old self, _ => false)
   }
   claim every method except [add_sample, unlink] { identical(@tree, old @tree) }
+  // A part's place is worked out once, from the links as they then stand, and never changes.
+  claim every method except [ride, forget, expire] {
+    @parts.matches(old @parts, (part, earlier) => part.follows(earlier, @tree))
+  }
   claim every method { @hold == old @hold and @tree.max_gap == old @tree.max_gap }
   // An answer stays in the outbox until it's taken for sending, or its subscriber leaves.
   claim every method except [take_answers, unsubscribe] {
@@ -99,6 +104,21 @@ pub proof fn owes_one_answer(broker: Broker, id: SubscriberId, number: Int) {
       + answer_count(owed.outbox, :sighting(number))
       + answer_count(owed.taken, :sighting(number))
     == if owed.accepted.has(number) { 1 } else { 0 }
+
+  counts_once(owed, :sighting(number))
+}
+
+// So is each question that it accepted. It holds and answers no other, whoever else has asked.
+pub proof fn owes_one_answer_to_a_question(broker: Broker, id: SubscriberId, number: Int) {
+  require broker.subscribers.has(id)
+
+  spec owed = broker.subscribers[id]
+  claim held_count(owed.held, :question(number))
+      + answer_count(owed.outbox, :question(number))
+      + answer_count(owed.taken, :question(number))
+    == if 1 <= number <= owed.asked { 1 } else { 0 }
+
+  counts_once(owed, :question(number))
 }
 
 // No sighting stays held once a link on its path has a gap at its time.
@@ -140,7 +160,8 @@ pub fn Broker.add_sample(edit self, update: Update) -> Refusal? {
   gap_start = @tree.gap_start(update)
   if @tree.add_sample(update) is some(refusal) { return refusal }
   change = Change { update, old_start, start: @tree.oldest_time(update.child), gap_start }
-  proof others_stay_true(old @tree, change, @tree)
+  proof waits_stay_true(old @tree, change, @tree)
+  proof holds_stay_true(old @tree, change, @tree)
   @parts.retry(@tree, (time, missing) => change.affects(time, missing))
   for id, edit subscriber in @subscribers {
     subscriber.retry(@tree, held => change.affects(held.request.time(), held.missing))
@@ -208,6 +229,8 @@ pub fn Broker.publish(
     @last_number == Int.max_value() and identical(self, old self)
   }
 
+  claim if result is some(number) { number == @last_number and number == old @last_number + 1 }
+
   @last_number = try @last_number.checked_add(1)
   sighting =
     Frozen.of(Sighting { number: @last_number, label, frame, sample, deadline: now + @hold })
@@ -231,6 +254,29 @@ pub fn Broker.ride(
   sample: Sample,
   now: MonotonicTime,
 ) -> RideReply {
+  claim (result is :out_of_order)
+    == ((old @parts).by_label.get(label) is some(last) and sample.time < last.time())
+  claim if result is :out_of_numbers { @last_number == Int.max_value() }
+  claim if result is not :published(_) { identical(self, old self) }
+
+  // The subscribers are offered its sighting, just as if that had been published alone.
+  claim if result is :published(number) {
+    published = Frozen.of(Sighting { number, label, frame, sample, deadline: now + @hold })
+    number == old @last_number + 1 and every id, earlier in old @subscribers {
+      @subscribers.has(id) and @subscribers[id].was_offered(earlier, published)
+    }
+  }
+
+  // The part has this ride, whether or not that can be placed.
+  claim if result is :published(number) {
+    sighting = Sighting { number, label, frame, sample, deadline: now + @hold }
+    @parts.made_room_for(old @parts, label)
+      and @parts.by_label.get(label) is some(part)
+      and identical(part.ride.value, Ride { sighting, carrier })
+      and part.is_true(@tree)
+      and part.waits_if(@hold > 0s)
+  }
+
   if @parts.by_label.get(label) is some(last) and sample.time < last.time() { return :out_of_order }
   number = @publish(label, frame, sample, now) else return :out_of_numbers
   sighting = Sighting { number, label, frame, sample, deadline: now + @hold }
@@ -239,7 +285,11 @@ pub fn Broker.ride(
 }
 
 // Returns false if there's no such part.
-pub fn Broker.forget(edit self, label: Name) -> Bool { @parts.forget(label) }
+pub fn Broker.forget(edit self, label: Name) -> Bool {
+  claim result == (old @parts).by_label.has(label) and @parts.lost_only(old @parts, label)
+
+  @parts.forget(label)
+}
 
 pub type AskReply =
   | accepted(number: Int)
@@ -257,6 +307,26 @@ pub fn Broker.ask(
   time: Time,
   now: MonotonicTime,
 ) -> AskReply {
+  claim @leaves_others(old self, id)
+  claim match ((old @subscribers).get(id), @parts.by_label.get(label)) {
+    (none, _) => result is :not_subscribed and identical(self, old self)
+    (_, none) => result is :no_part and identical(self, old self)
+    (_, some(part)) if time < part.time() => result is :too_early and identical(self, old self)
+    (some(earlier), _) if earlier.is_behind() =>
+      result is :cut_off and @subscribers.has(id) and @subscribers[id].was_closed(earlier)
+    (some(earlier), _) if earlier.asked == Int.max_value() =>
+      result is :out_of_numbers and identical(@subscribers.get(id), earlier)
+    (some(earlier), some(part)) => result is :accepted(number)
+      and number == earlier.asked + 1
+      and @subscribers.has(id)
+      and @subscribers[id].was_asked(
+        earlier,
+        Question { number, time, deadline: now + @hold, part },
+        @tree,
+        @hold > 0s,
+      )
+  }
+
   edit subscriber = @subscribers.get(id) else return :not_subscribed
   part = @parts.by_label.get(label) else return :no_part
   if time < part.time() { return :too_early }
@@ -276,6 +346,10 @@ pub fn Broker.expire(edit self, now: MonotonicTime) {
   }
 
   claim @keeps_subscribers(old self, request => request.deadline() <= now)
+  claim @parts.matches(old @parts, (part, earlier) => identical(part, earlier.expired(now)))
+  claim every _, part in @parts.by_label {
+    if part.is_waiting() { now < part.ride.sighting.deadline }
+  }
 
   @parts.expire(now)
   for id, edit subscriber in @subscribers {
@@ -287,6 +361,10 @@ pub fn Broker.expire(edit self, now: MonotonicTime) {
 pub fn Broker.next_deadline(self) -> MonotonicTime? {
   claim every _, subscriber in @subscribers {
     every held in subscriber.held { result is some(next) and next <= held.request.deadline() }
+  }
+
+  claim every _, part in @parts.by_label {
+    if part.is_waiting() { result is some(next) and next <= part.ride.sighting.deadline }
   }
 
   var deadlines = @subscribers.filter_map((_, subscriber) => subscriber.next_deadline())

@@ -35,6 +35,15 @@ pub fn Request.time(self) -> Time {
 
 // When it stops waiting. A question stops with its ride, if that's never placed.
 pub fn Request.deadline(self) -> MonotonicTime {
+  claim match self {
+    :sighting(sighting) => result == sighting.deadline
+    :question(question) => {
+      ride_deadline = question.part.ride.sighting.deadline
+      is_sooner = question.part.place is :waiting(_) and ride_deadline < question.deadline
+      result == if is_sooner { ride_deadline } else { question.deadline }
+    }
+  }
+
   match self {
     :sighting(sighting) => sighting.deadline
     :question(question) if question.part.is_waiting() =>

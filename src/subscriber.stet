@@ -45,6 +45,13 @@ pub spec fn answer_count(answers: [Answer], id: Id) -> Int {
   answers.count(it => it.request.id() == id)
 }
 
+pub proof fn counts_once(subscriber: Subscriber, id: Id) {
+  claim accepted_count(subscriber.accepted, subscriber.asked, id)
+    == held_count(subscriber.held, id)
+      + answer_count(subscriber.outbox, id)
+      + answer_count(subscriber.taken, id)
+}
+
 pub spec fn Held.is_true(self, tree: Tree, viewer: Name) -> Bool { @notice().is_true(tree, viewer) }
 
 pub spec fn Subscriber.has_true_holds(self, tree: Tree) -> Bool {
@@ -96,6 +103,22 @@ pub spec fn Subscriber.was_offered(self, earlier: Subscriber, sighting: Frozen<S
   if earlier.is_behind() { return @was_closed(earlier) }
   @asked == earlier.asked
     and @has_added(earlier, true, request => identical(request, :sighting(sighting)))
+}
+
+pub spec fn Subscriber.was_asked(
+  self,
+  earlier: Subscriber,
+  question: Question,
+  tree: Tree,
+  can_wait: Bool,
+) -> Bool {
+  @asked == question.number
+    and @accepted == earlier.accepted
+    and @has_added(
+      earlier,
+      can_wait,
+      request => request.follows(:question(Frozen.of(question)), tree),
+    )
 }
 
 pub spec fn Subscriber.is_behind(self) -> Bool { @is_closed or @outbox.size >= max_unsent }
@@ -158,6 +181,21 @@ pub fn Subscriber.ask(
   deadline: MonotonicTime,
   can_wait: Bool,
 ) -> Int? {
+  claim if (old self).is_behind() {
+    result is none and @was_closed(old self)
+  } else if old @asked == Int.max_value() {
+    result is none and identical(self, old self)
+  } else {
+    result is some(number)
+      and number == old @asked + 1
+      and @was_asked(old self, Question { number, time, deadline, part }, tree, can_wait)
+  }
+
+  claim if (old self).has_true_holds(tree) { @has_true_holds(tree) }
+  claim if (old self).has_true_holds(tree) {
+    only_adds(old @outbox, @outbox, answer => answer.is_true(tree, @frame))
+  }
+
   if @outbox.size >= max_unsent { @close() }
   if @is_closed { return none }
   @asked = try @asked.checked_add(1)

@@ -119,6 +119,9 @@ fn send_answers(edit connection: listener.Connection, answers: [Answer]) {
 }
 
 fn run_command(command: Command, edit subscription: Subscription?) -> Text {
+  // A question is asked for this connection's own subscriber, which alone gets the answer.
+  claim before Hub.ask(id, _, _, _) { old subscription?.id == id }
+
   match command {
     :update(update) => protocol.refusal_line(Hub.add_sample(update) else return "ok\n")
     :unlink(child) => if Hub.unlink(child) { "ok\n" } else { "error no_link\n" }
