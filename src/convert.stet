@@ -56,10 +56,14 @@ pub proof fn has_one_outcome(
 // No position is made up. Each moving link that a pose is carried over was measured at its time.
 pub proof fn is_never_made_up(tree: Tree, seen: Sample, from: Name, to: Name, pose: Pose) {
   require is_outcome(tree, seen, from, to, :converted(pose))
-  claim any path: Path {
+  claim is_measured(tree, from, to, seen.time)
+}
+
+pub spec fn is_measured(tree: Tree, from: Name, to: Name, time: Time) -> Bool {
+  any path: Path {
     is_path(tree, path, from, to) and every child, link in tree.links {
       if path.crosses(child) and link.history.motion is :moving {
-        link.history.was_measured_at(seen.time)
+        link.history.was_measured_at(time)
       }
     }
   }

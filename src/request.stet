@@ -1,7 +1,8 @@
 // What a subscriber is owed an answer to, and how that answer is worked out.
-import ./convert { Outcome, is_outcome }
+import ./convert { Outcome, is_measured, is_never_made_up, is_outcome }
 import ./history { Sample, Time }
 import ./parts { Part }
+import ./pose { Pose }
 import ./sighting { Sighting }
 import ./tree { Name, Tree }
 
@@ -94,6 +95,36 @@ pub spec fn Answer.is_true(self, tree: Tree, viewer: Name) -> Bool {
       :waiting(missing) => @outcome == :missing(missing) and question.part.is_true(tree)
       :unplaced(missing) => @outcome == :missing(missing)
     }
+  }
+}
+
+// An arm is never sent after a part by a guess. Each moving link that took the part to its carrier
+// was measured at the ride's time, and each from there to the arm at the time that it asked about.
+pub proof fn is_never_guessed(
+  question: Frozen<Question>,
+  found: Pose,
+  viewer: Name,
+  when_placed: Tree,
+  when_answered: Tree,
+) {
+  require question.part.is_true(when_placed)
+  require Answer { request: :question(question), outcome: :converted(found) }.is_true(
+    when_answered, viewer,
+  )
+
+  spec ride = question.part.ride
+  claim is_measured(when_placed, ride.sighting.frame, ride.carrier, ride.sighting.sample.time)
+  claim is_measured(when_answered, ride.carrier, viewer, question.time)
+
+  if question.part.place is :placed(pose) {
+    is_never_made_up(when_placed, ride.sighting.sample, ride.sighting.frame, ride.carrier, pose)
+    is_never_made_up(
+      when_answered,
+      Sample { time: question.time, pose },
+      ride.carrier,
+      viewer,
+      found,
+    )
   }
 }
 
