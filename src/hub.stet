@@ -117,8 +117,6 @@ pub proof fn owes_one_answer_to_a_question(broker: Broker, id: SubscriberId, num
       + answer_count(owed.outbox, :question(number))
       + answer_count(owed.taken, :question(number))
     == if 1 <= number <= owed.asked { 1 } else { 0 }
-
-  counts_once(owed, :question(number))
 }
 
 // No sighting stays held once a link on its path has a gap at its time.

@@ -117,7 +117,10 @@ pub proof fn is_never_guessed(
   claim is_measured(when_answered, ride.carrier, viewer, question.time)
 
   if question.part.place is :placed(pose) {
+    // The first step puts the part on its carrier.
     is_never_made_up(when_placed, ride.sighting.sample, ride.sighting.frame, ride.carrier, pose)
+
+    // The second brings it to the arm.
     is_never_made_up(
       when_answered,
       Sample { time: question.time, pose },
