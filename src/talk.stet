@@ -130,16 +130,12 @@ fn run_command(command: Command, edit subscription: Subscription?) -> Text {
         Hub.publish(label, frame, sample, Clock.monotonic()) else return "error out_of_numbers\n"
       "ok {number}\n"
     }
-    :ride(label, carrier, frame, sample) => match Hub.ride(
-      label,
-      carrier,
-      frame,
-      sample,
-      Clock.monotonic(),
-    ) {
-      :published(number) => "ok {number}\n"
-      :out_of_order => "error out_of_order\n"
-      :out_of_numbers => "error out_of_numbers\n"
+    :ride(label, carrier, frame, sample) => {
+      match Hub.ride(label, carrier, frame, sample, Clock.monotonic()) {
+        :published(number) => "ok {number}\n"
+        :out_of_order => "error out_of_order\n"
+        :out_of_numbers => "error out_of_numbers\n"
+      }
     }
     :forget(label) => if Hub.forget(label) { "ok\n" } else { "error no_part\n" }
     :ask(label, time) => {
