@@ -14,7 +14,8 @@ pub type Motion = moving | fixed
 
 pub type History {
   pub readonly motion: Motion,
-  pub readonly max_gap: Duration,  // how far apart two samples may be, and still be blended
+  // how many microseconds apart two samples may be, and still be blended
+  pub readonly max_gap: Int,
   pub readonly samples: Deque<Sample>,
   // When the latest gap ended. Searching each link for a gap would make conversions much slower.
   unbroken_since: Time = 0,
@@ -38,7 +39,7 @@ pub type Lack =
   | gap      // The two around it are too far apart.
   | late     // They end before it.
 
-pub fn History.new(motion: Motion, max_gap: Duration, first: Sample) -> History {
+pub fn History.new(motion: Motion, max_gap: Int, first: Sample) -> History {
   claim result.motion == motion and result.max_gap == max_gap
   claim identical(result.samples.items(), [first])
 
@@ -83,6 +84,23 @@ pub spec fn is_extended(before: History, sample: Sample, after: History) -> Bool
     and identical(after.samples.items(), before.samples.items()[dropped..] + [sample])
 }
 
+// The new longest gap applies to the samples that are already here too.
+pub fn History.set_max_gap(edit self, max_gap: Int) {
+  claim @max_gap == max_gap and @motion == old @motion and identical(@samples, old @samples)
+
+  @max_gap = max_gap
+  @unbroken_since = last_gap_end(@samples, max_gap)
+}
+
+// Returns 0 if there's no gap.
+fn last_gap_end(samples: Deque<Sample>, max_gap: Int) -> Time {
+  for i in reverse 1..samples.size {
+    if is_gap(samples[i - 1].time, samples[i].time, max_gap) { return samples[i].time }
+  }
+
+  0
+}
+
 // Returns none if the samples cover the time.
 pub fn History.lack_at(self, time: Time) -> Lack? {
   claim (result == :too_old) == every sample in @samples.items() { time < sample.time }
@@ -101,13 +119,13 @@ pub fn History.lack_at(self, time: Time) -> Lack? {
   if is_gap(@samples[index].time, @samples[index + 1].time, @max_gap) { :gap } else { none }
 }
 
-pub fn is_gap(from: Time, to: Time, max_gap: Duration) -> Bool { to - from > max_gap.micros() }
+pub fn is_gap(from: Time, to: Time, max_gap: Int) -> Bool { to - from > max_gap }
 
 // The time is strictly between two neighboring samples that are more than the longest gap apart.
 pub spec fn History.has_gap_at(self, time: Time) -> Bool {
   @motion is :moving and any i in 1..@samples.size {
     (from, to) = (@samples[i - 1], @samples[i])
-    from.time < time < to.time and to.time - from.time > @max_gap.micros()
+    from.time < time < to.time and to.time - from.time > @max_gap
   }
 }
 
@@ -116,7 +134,7 @@ pub spec fn History.has_gap_at(self, time: Time) -> Bool {
 pub spec fn History.was_measured_at(self, time: Time) -> Bool {
   any from in @samples.items() {
     from.time == time or any to in @samples.items() {
-      from.time < time < to.time and to.time - from.time <= @max_gap.micros()
+      from.time < time < to.time and to.time - from.time <= @max_gap
     }
   }
 }

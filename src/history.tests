@@ -1,7 +1,7 @@
 import ./helpers { is_near, placed, sample }
 
 fn history_of(samples: [Sample], motion: Motion = :moving) -> History {
-  var history = History(motion, 100ms, samples[0])
+  var history = History(motion, 100_000, samples[0])
   for next in samples[1..] { expect history.add(next) }
 
   history
@@ -71,4 +71,20 @@ test "a gap stays a gap until the sample before it is dropped" {
   expect history.add(sample(1_004_095))
   expect history.lack_at(999_999) == :too_old
   expect history.lack_at(1_000_000) is none
+}
+
+test "a new longest gap opens and closes gaps between the samples that are already there" {
+  var history = history_of([0, 10, 200_000, 200_020, 200_025].map(time => sample(time)))
+  changes: List<(Int, List<Int>)> = [
+    (199_990, []),
+    (199_989, [11]),
+    (19, [11, 200_019]),
+    (0, [5, 11, 200_019, 200_021]),
+    (20, [11]),
+    (Int.max_value(), []),
+  ]
+  for (max_gap, in_gaps) in changes {
+    history.set_max_gap(max_gap)
+    expect [0, 5, 10, 11, 200_019, 200_021].filter(time => history.lack_at(time) == :gap) == in_gaps
+  }
 }

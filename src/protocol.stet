@@ -78,6 +78,7 @@ pub fn refusal_line(refusal: Refusal) -> Text {
     :forms_loop => "error forms_loop\n"
     :out_of_order => "error out_of_order\n"
     :too_many_links => "error too_many_links\n"
+    :no_link => "error no_link\n"
   }
 }
 

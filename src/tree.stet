@@ -17,13 +17,12 @@ pub type Link { pub readonly parent: Name, pub readonly history: History }
 // A link is kept under its child's name, so a frame can't have two parents. Any name is a frame,
 // and one that has no link is the root of its tree.
 pub type Tree {
-  pub readonly max_gap: Duration,
+  pub readonly max_gap: Duration,  // the longest gap that a new link starts with
   pub readonly links: Map<Name, Link> = Map(),
   heights: ProofOnly<Heights> = proof_only(Heights {}),
 }
   // A parent is always higher than its child, which leaves no way to form a loop.
   claim every child, link in @links { @heights.of(child) < @heights.of(link.parent) }
-  claim every _, link in @links { link.history.max_gap == @max_gap }
 
 // What a device says about one link.
 pub data Update { child: Name, parent: Name, motion: Motion, sample: Sample }
@@ -34,6 +33,7 @@ pub type Refusal =
   | forms_loop
   | out_of_order
   | too_many_links
+  | no_link
 
 pub fn Tree.new(max_gap: Duration) -> Tree { Tree { max_gap } }
 
@@ -74,8 +74,9 @@ pub fn Tree.oldest_time(self, child: Name) -> Time? {
 
 // Returns the time of the link's latest sample, if the update would leave a gap after it.
 pub fn Tree.gap_start(self, update: Update) -> Time? {
-  latest = (try @links.get(update.child)).history.latest().time
-  if update.motion is :moving and is_gap(latest, update.sample.time, @max_gap) {
+  link = try @links.get(update.child)
+  latest = link.history.latest().time
+  if update.motion is :moving and is_gap(latest, update.sample.time, link.history.max_gap) {
     latest
   } else {
     none
@@ -110,7 +111,7 @@ pub fn Tree.add_sample(edit self, update: Update) -> Refusal? {
 
   // Lifting the parent and all above it makes room for the child below.
   @heights = proof_only(@heights.lifted(lineage, @heights.of(child) + 1))
-  @links[child] = Link { parent, history: History(motion, @max_gap, sample) }
+  @links[child] = Link { parent, history: History(motion, @max_gap.micros(), sample) }
   none
 }
 
@@ -135,6 +136,7 @@ pub spec fn has_taken(before: Tree, update: Update, after: Tree) -> Bool {
       earlier.parent == link.parent and is_extended(earlier.history, update.sample, link.history)
     } else {
       identical(link.history.samples.items(), [update.sample])
+        and link.history.max_gap == before.max_gap.micros()
     }
 }
 
@@ -142,6 +144,39 @@ pub spec fn differs_only_at(before: Tree, after: Tree, child: Name) -> Bool {
   after.max_gap == before.max_gap and every other: Name {
     other == child or identical(after.links.get(other), before.links.get(other))
   }
+}
+
+// Gives the child's moving link its own longest gap, in microseconds.
+pub fn Tree.set_max_gap(edit self, child: Name, max_gap: Int) -> Refusal? {
+  claim result == (old self).max_gap_refusal(child)
+  claim if result is none {
+    has_new_max_gap(old self, child, max_gap, self)
+  } else {
+    identical(self, old self)
+  }
+
+  edit link = @links.get(child) else return :no_link
+  if link.history.motion is :fixed { return :has_motion(:fixed) }
+  link.history.set_max_gap(max_gap)
+  none
+}
+
+pub spec fn Tree.max_gap_refusal(self, child: Name) -> Refusal? {
+  match @links.get(child)?.history.motion {
+    none => :no_link
+    some(:fixed) => :has_motion(:fixed)
+    some(:moving) => none
+  }
+}
+
+// The child's link has that longest gap, and nothing else has changed.
+pub spec fn has_new_max_gap(before: Tree, child: Name, max_gap: Int, after: Tree) -> Bool {
+  (some(earlier), some(link)) = (before.links.get(child), after.links.get(child)) else return false
+  differs_only_at(before, after, child)
+    and link.history.max_gap == max_gap
+    and link.parent == earlier.parent
+    and link.history.motion == earlier.history.motion
+    and identical(link.history.samples, earlier.history.samples)
 }
 
 // Forgets the child's link and its samples, which makes the child a root. Returns false if it was

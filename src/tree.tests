@@ -38,3 +38,16 @@ test "an unlinked frame keeps its children, and may take any parent outside them
   expect tree.link("floor", "hand") is none
   expect tree.lineage("floor") == ["floor", "hand", "arm"]
 }
+
+test "a link has its own longest gap until it's unlinked" {
+  var tree = Tree(100ms)
+  expect tree.link("belt", "floor") is none
+  expect tree.set_max_gap("belt", 7) is none
+  expect tree.link("arm", "floor") is none
+  expect tree.links.map((_, link) => link.history.max_gap) == [7, 100_000]
+
+  expect tree.unlink("belt")
+  expect tree.set_max_gap("belt", 7) == :no_link
+  expect tree.link("belt", "floor") is none
+  expect tree.links["belt"].history.max_gap == 100_000
+}
