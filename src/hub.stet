@@ -13,7 +13,7 @@ import ./parts { Part, Parts, Ride }
 import ./request { Answer, Id, Question, Request }
 import ./sighting { Sighting }
 import ./subscriber { Batch, Held, Subscriber, answer_count, counts_once, held_count, only_adds }
-import ./tree { Name, Refusal, Tree, Update, differs_only_at, has_taken }
+import ./tree { Name, Refusal, Tree, Update, differs_only_at, has_new_max_gap, has_taken }
 
 // One sample may release all that's held while all clients wait. That work grows with this limit
 // and those on holds, parts and links, so run test/load.py before raising any of them.
@@ -24,6 +24,7 @@ const deadline_added = tasks.Notify.new()
 
 pub shared port Hub = Broker {
   add_sample,
+  set_max_gap,
   unlink,
   publish,
   ride,
@@ -68,7 +69,7 @@ pub type Broker {
   claim every method except [publish, ride, ask, expire, close, unsubscribe] {
     @keeps_subscribers(old self, _ => false)
   }
-  claim every method except [add_sample, unlink] { identical(@tree, old @tree) }
+  claim every method except [add_sample, set_max_gap, unlink] { identical(@tree, old @tree) }
   // A part's place is worked out once, from the links as they then stand, and never changes.
   claim every method except [ride, forget, expire] {
     @parts.matches(old @parts, (part, earlier) => part.follows(earlier, @tree))
@@ -182,6 +183,30 @@ fn Change.affects(self, time: Time, missing: Missing) -> Bool {
 
 fn was_waiting_for(time: Time, missing: Missing, update: Update) -> Bool {
   time <= update.sample.time and missing is :no_sample(awaited, _, _) and awaited == update.child
+}
+
+// Gives a moving link its own longest gap, and releases whatever is now in a gap of it.
+pub fn Broker.set_max_gap(edit self, child: Name, max_gap: Int) -> Refusal? {
+  claim result == (old @tree).max_gap_refusal(child)
+  claim if result is none {
+    has_new_max_gap(old @tree, child, max_gap, @tree)
+  } else {
+    identical(self, old self)
+  }
+
+  // Nothing waits on a gap, so closing one releases nothing.
+  is_shorter = @tree.links.get(child) is some(link) and max_gap < link.history.max_gap
+  if @tree.set_max_gap(child, max_gap) is some(refusal) { return refusal }
+  if not is_shorter { return none }
+
+  history = @tree.links[child].history
+  @parts.retry(@tree, (time, _) => history.lack_at(time) == :gap)
+  for id, edit subscriber in @subscribers {
+    subscriber.retry(@tree, held => history.lack_at(held.request.time()) == :gap)
+    wake(id, subscriber)
+  }
+
+  none
 }
 
 // Returns false if the frame has no link.

@@ -13,7 +13,7 @@ import ./talk
 data Options is cli.Cli {
   listen: net.Address,        // where devices connect
   hold: Duration = 250ms,     // how long a sighting may wait for a link's next sample
-  max_gap: Duration = 100ms,  // how far apart a moving link's samples may be
+  max_gap: Duration = 100ms,  // how far apart a moving link's samples may be, until its `maxgap`
 }
 
 // The exit code is 2 for a bad option, and 1 for any other failure.

@@ -905,3 +905,93 @@ test "an unplaced ride names what it lacked when its hold ended" {
     expect ask("bolt 300000") == "ok 1\nlost 1 bolt belt 300000 unplaced unlinked cam floor\n"
   })
 }
+
+// Sends lines for the cell's devices, each of which has to be accepted.
+fn tell_all(lines: [Text]) {
+  for line in lines { expect tell(line).starts_with("ok") }
+}
+
+// A belt and an arm that each have a sample at 0. The floor has a subscriber.
+fn with_belt_and_arm(scenario: fn()) {
+  with_long_hold(() => {
+    subscribe("floor")
+    tell_all(["move belt floor 0 {at(0.0)}", "move arm floor 0 {at(0.0)}"])
+    scenario()
+  })
+}
+
+// Publishes a sighting at its frame's origin, and returns what the floor's subscriber then gets.
+fn sight(label_frame_and_time: Str) -> Text {
+  tell_all(["see {label_frame_and_time} {at(0.0)}"])
+  receive("floor")
+}
+
+test "a slow belt has a longer gap of its own, and the arm keeps --max-gap" {
+  with_belt_and_arm(() => {
+    expect tell("maxgap belt 200000") == "ok\n"
+    tell_all(["move belt floor 200000 {at(1.0)}", "move arm floor 200000 {at(1.0)}"])
+    expect sight("a belt 50000") == "seen 1 a belt 50000 {at(0.25)}\n"
+    expect sight("b arm 50000") == "missing 2 b arm 50000 gap arm floor\n"
+    tell_all(["move belt floor 400001 {at(2.0)}"])
+    expect sight("c belt 300000") == "missing 3 c belt 300000 gap belt floor\n"
+  })
+}
+
+test "a fast arm has a shorter gap of its own" {
+  with_belt_and_arm(() => {
+    expect tell("maxgap arm 10000") == "ok\n"
+    tell_all(["move arm floor 10000 {at(1.0)}", "move arm floor 20001 {at(2.0)}"])
+    expect sight("a arm 5000") == "seen 1 a arm 5000 {at(0.5)}\n"
+    expect sight("b arm 15000") == "missing 2 b arm 15000 gap arm floor\n"
+    expect sight("c arm 20001") == "seen 3 c arm 20001 {at(2.0)}\n"
+  })
+}
+
+test "a link's own longest gap serves rides and questions" {
+  with_belt_and_arm(() => {
+    tell_all([
+      "maxgap belt 200000",
+      "move belt floor 200000 {at(1.0)}",
+      "move belt floor 500000 {at(2.0)}",
+      "ride bolt belt floor 50000 {at(1.0)}",
+    ])
+    expect receive("floor") == "seen 1 bolt floor 50000 {at(1.0)}\n"
+    expect send("floor", "where bolt 150000\n") == "ok 1\nfound 1 bolt belt 150000 {at(1.5)}\n"
+    expect send("floor", "where bolt 300000\n") == "ok 2\nlost 2 bolt belt 300000 gap belt floor\n"
+  })
+}
+
+test "a link's longest gap may be zero, or as large as a time" {
+  with_belt_and_arm(() => {
+    tell_all(["maxgap arm 0", "move arm floor 2 {at(1.0)}"])
+    expect sight("a arm 1") == "missing 1 a arm 1 gap arm floor\n"
+    tell_all(["maxgap belt 9223372036854775807", "move belt floor 9223372036854775807 {at(1.0)}"])
+    expect sight("b belt 4611686018427387904") == "seen 2 b belt 4611686018427387904 {at(0.5)}\n"
+  })
+}
+
+test "a link's latest maxgap outlasts its connection, but not an unlink" {
+  with_belt_and_arm(() => {
+    tell_all(["maxgap belt 5", "maxgap belt 200000"])
+    close("cell")
+    wait(1s)
+    tell_all(["move belt floor 200000 {at(1.0)}"])
+    expect sight("a belt 100000") == "seen 1 a belt 100000 {at(0.5)}\n"
+    tell_all(["unlink belt", "move belt floor 0 {at(0.0)}", "move belt floor 200000 {at(1.0)}"])
+    expect sight("a belt 100000") == "missing 2 a belt 100000 gap belt floor\n"
+  })
+}
+
+test "a maxgap needs a moving link and a span, and one that's refused isn't kept for later" {
+  with_belt_and_arm(() => {
+    for child in ["floor", "table"] { expect tell("maxgap {child} 200000") == "error no_link\n" }
+
+    tell_all(["move table floor 0 {at(0.0)}", "move table floor 200000 {at(1.0)}"])
+    expect sight("a table 100000") == "missing 1 a table 100000 gap table floor\n"
+    tell_all(["fix cam floor 0 {at(1.0)}"])
+    expect tell("maxgap cam 200000") == "error is_fixed\n"
+    expect send_last("a", "maxgap belt 200ms\n") == "bye bad_time\n"
+    expect send_last("b", "maxgap belt -1\n") == "bye bad_time\n"
+    expect send_last("c", "maxgap belt\n") == "bye bad_command\n"
+  })
+}

@@ -10,6 +10,7 @@ const decimal_places = 9
 
 pub type Command =
   | update(Update)
+  | set_max_gap(child: Name, max_gap: Int)
   | unlink(child: Name)
   | see(label: Name, frame: Name, sample: Sample)
   | ride(label: Name, carrier: Name, frame: Name, sample: Sample)
@@ -26,6 +27,8 @@ pub fn parse_command(line: [u8]) -> Command {
   match words {
     ["move", ..] => :update(parse_update(:moving, words[1..]))
     ["fix", ..] => :update(parse_update(:fixed, words[1..]))
+    ["maxgap", child, span] =>
+      :set_max_gap(parse_name(child), parse_time(span) else fail Malformed.bad_time)
     ["unlink", child] => :unlink(parse_name(child))
     ["see", label, frame, _, ..] =>
       :see(parse_name(label), parse_name(frame), parse_sample(words[3], words[4..]))

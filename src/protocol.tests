@@ -83,3 +83,8 @@ expect parse_command("where bolt 7") == :ask("bolt", 7)
 expect parse_command(each("where", "where bolt", "where bolt 7 8")) fails :bad_command
 expect parse_command("where é 7") fails :bad_name
 expect parse_command(each("where bolt -1", "where bolt 9223372036854775808")) fails :bad_time
+
+expect parse_command("maxgap belt 7") == :set_max_gap("belt", 7)
+expect parse_command(each("maxgap", "maxgap belt", "maxgap belt 7 8")) fails :bad_command
+expect parse_command("maxgap é 7") fails :bad_name
+expect parse_command("maxgap belt {each("-1", "+1", "1.5", "9223372036854775808")}") fails :bad_time

@@ -124,6 +124,8 @@ fn run_command(command: Command, edit subscription: Subscription?) -> Text {
 
   match command {
     :update(update) => protocol.refusal_line(Hub.add_sample(update) else return "ok\n")
+    :set_max_gap(child, max_gap) =>
+      protocol.refusal_line(Hub.set_max_gap(child, max_gap) else return "ok\n")
     :unlink(child) => if Hub.unlink(child) { "ok\n" } else { "error no_link\n" }
     :see(label, frame, sample) => {
       number =
