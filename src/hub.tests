@@ -26,6 +26,7 @@ data Place { x: Shift, y: Shift, z: Shift, hinge: Hinge, turn: Shift }
 type Step =
   | link(child: Frame, parent: Frame, is_fixed: Bool, time: Tick, place: Place)
   | advance(child: Frame, ticks: Tick, place: Place)  // another sample for a link that exists
+  | set_max_gap(Frame, Tick)
   | unlink(Frame)
   | see(Frame, Tick, Place)
   | ride(label: Label, carrier: Frame, frame: Frame, time: Tick, place: Place)
@@ -161,6 +162,10 @@ fn Run.step(edit self, step: Step) {
       last = @cell.reports.last_where(it => it.child == child.name) else return
       @report(child, last.parent, last.is_fixed, last.time + ticks, place)
     }
+    :set_max_gap(child, span) => {
+      refusal = @broker.set_max_gap(child.name, span)
+      expect (refusal.map(protocol.refusal_line) else "ok\n") == @cell.set_span(child.name, span)
+    }
     :unlink(child) => expect @broker.unlink(child.name) == @cell.unlink(child.name)
     :see(frame, time, place) => @see(frame, time, place)
     :ride(label, carrier, frame, time, place) =>
@@ -294,7 +299,7 @@ fn Run.check(edit self) {
   expect @broker.next_deadline().map(it => (it - @start).ms()) == deadlines.min()
 }
 
-// By default, no step can leave a gap.
+// By default, only a link that's given its own longest gap can have a gap.
 fn run(steps: [Step], max_gap: Tick = 8) {
   var state = Run {
     broker: new(Duration.from_ms(hold_ms), max_gap * 1us),
@@ -349,6 +354,38 @@ test "gaps open in a linked cell as they do in the model" (
 
   advances = samples.map(((child, ticks)) => Step.advance(child, ticks, place))
   run(setup + sightings + advances + sightings, max_gap)
+}
+
+// Each change here meets rides, questions and sightings, whether they're waiting or come later.
+test "links' own longest gaps change in a linked cell as they do in the model" (
+  max_gap: Tick,
+  first_steps: [Tick; 4],
+  changes: [(Frame, Tick, Tick); 4],
+  rides: [(Frame, Frame, Tick); 2],
+  place: Place,
+) {
+  var steps = List<Step>(), requests = List<Step>()
+  for i, (child, parent) in joints {
+    steps.extend([:link(child, parent, false, 0, place), :advance(child, first_steps[i], place)])
+  }
+
+  for i, (carrier, frame, time) in rides {
+    requests.push(:ride(Label.all[i], carrier, frame, time, place))
+    for viewer in Frame.all {
+      requests.extend([:ask(viewer, Label.all[i], time), :ask(viewer, Label.all[i], max(time, 4))])
+    }
+  }
+
+  for frame in Frame.all {
+    for time in 1..=7 by 2 { requests.push(:see(frame, time, place)) }
+  }
+
+  steps.extend(requests)
+  for (child, span, ticks) in changes {
+    steps.extend([:set_max_gap(child, span), :advance(child, ticks, place)])
+  }
+
+  run(steps + requests, max_gap)
 }
 
 // A round sends a ride, has every subscriber ask about it, and then lets the cell change.

@@ -9,8 +9,9 @@ const unturned: [Point; 3] = [[1.0, 0.0, 0.0], [0.0, 1.0, 0.0], [0.0, 0.0, 1.0]]
 
 pub data Report { child: Text, parent: Text, is_fixed: Bool, time: Int, placement: Placement }
 
-// Every accepted report of every link, in the order that they came.
-pub data Cell { max_gap: Int, reports: List<Report> = [] }
+// Every accepted report of every link, in the order that they came, and each child's latest
+// accepted `maxgap`.
+pub data Cell { max_gap: Int, reports: List<Report> = [], spans: Map<Text, Int> = Map() }
 
 // A link on a path, and whether it's crossed from the child to the parent.
 data Hop { child: Text, parent: Text, is_upward: Bool }
@@ -104,9 +105,18 @@ pub fn Cell.report(edit self, report: Report) -> Text {
   "ok\n"
 }
 
+// Returns the line that `maxgap` should get in reply.
+pub fn Cell.set_span(edit self, child: Str, span: Int) -> Text {
+  last = @reports.last_where(it => it.child == child) else return "error no_link\n"
+  if last.is_fixed { return "error is_fixed\n" }
+  @spans[child] = span
+  "ok\n"
+}
+
 pub fn Cell.unlink(edit self, child: Str) -> Bool {
   had_link = @reports.any(it => it.child == child)
   @reports.retain(it => it.child != child)
+  @spans.swap_remove(child)
   had_link
 }
 
@@ -114,7 +124,7 @@ fn Cell.placement(self, child: Str, time: Int) -> Placement? {
   before = try @reports.last_where(it => it.child == child and it.time <= time)
   if before.is_fixed or before.time == time { return before.placement }
   after = try @reports.first_where(it => it.child == child and it.time > time)
-  if after.time - before.time > @max_gap { return none }
+  if after.time - before.time > (@spans.get(child) else @max_gap) { return none }
   share = F64(time - before.time) / F64(after.time - before.time)
   before.placement.toward(after.placement, share)
 }
