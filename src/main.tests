@@ -995,3 +995,76 @@ test "a maxgap needs a moving link and a span, and one that's refused isn't kept
     expect send_last("c", "maxgap belt\n") == "bye bad_command\n"
   })
 }
+
+test "a shorter maxgap ends the waits that it leaves in a gap, and no others" {
+  with_belt_and_arm(() => {
+    subscribe("arm")
+    tell_all([
+      "move arm floor 20000 {at(1.0)}",
+      "ride bolt belt arm 10000 {at(0.0)}",
+      "ride cup belt floor 0 {at(0.0)}",
+      "see a belt 10000 {at(0.0)}",
+      "see b belt 20000 {at(0.0)}",
+    ])
+    expect (receive("floor") + receive("arm")).count("seen") == 4
+    expect send("arm", "where cup 10000\nwhere bolt 20000\n") == "ok 1\nok 2\n"
+
+    expect tell("maxgap arm 20000") + receive("arm") == "ok\n"
+    expect tell("maxgap arm 19999") == "ok\n"
+    expect receive("arm").lines() == [
+      "missing 3 a belt 10000 gap arm floor",
+      "lost 1 cup belt 10000 gap arm floor",
+      "lost 2 bolt belt 20000 unplaced gap arm floor",
+    ]
+    expect receive("floor") == ""
+
+    tell_all(["move belt floor 20000 {at(2.0)}"])
+    expect receive("arm") == "seen 4 b belt 20000 {at(1.0)}\n"
+    expect receive("floor") == "seen 3 a belt 10000 {at(1.0)}\nseen 4 b belt 20000 {at(2.0)}\n"
+  })
+}
+
+test "a maxgap applies to earlier samples, but not to a ride that's placed or unplaced" {
+  with_belt_and_arm(() => {
+    tell_all(["move belt floor 200000 {at(1.0)}", "ride nut belt floor 100000 {at(1.0)}"])
+    tell_all(["maxgap belt 200000", "ride bolt belt floor 100000 {at(1.0)}"])
+    _ = receive("floor")
+    expect sight("a belt 100000") == "seen 3 a belt 100000 {at(0.5)}\n"
+    expect send("floor", "where nut 200000\n")
+      == "ok 1\nlost 1 nut belt 200000 unplaced gap belt floor\n"
+
+    tell_all(["maxgap belt 199999"])
+    expect sight("a belt 100000") == "missing 4 a belt 100000 gap belt floor\n"
+    expect send("floor", "where bolt 200000\n") == "ok 2\nfound 2 bolt belt 200000 {at(1.5)}\n"
+  })
+}
+
+test "a sample ends a hold for another link just if it leaves a gap by its own link's span" {
+  (span, time, answer) =
+    each((10000, 10001, "missing 1 part belt 5000 gap arm floor\n"), (200000, 200000, ""))
+  with_belt_and_arm(() => {
+    subscribe("arm")
+    tell_all(["maxgap arm {span}", "see part belt 5000 {at(0.0)}"])
+    tell_all(["move arm floor {time} {at(0.0)}"])
+    expect receive("arm") == answer
+  })
+}
+
+test "when a maxgap, a sample and two sightings come at once, each sighting gets one notice" {
+  with_belt_and_arm(() => {
+    subscribe("arm")
+    lines = [
+      ("setup", "maxgap arm 10000"),
+      ("robot", "move arm floor 20000 {at(1.0)}"),
+      ("left", "see part belt 5000 {at(0.0)}"),
+      ("right", "see part belt 5000 {at(0.0)}"),
+    ]
+    replies = simulate(only: [], () => tasks.map(lines, ((name, line)) => send(name, "{line}\n")))
+    expect replies.sorted() == ["ok\n", "ok\n", "ok 1\n", "ok 2\n"]
+    expect receive("arm").lines().sorted()
+      == ["missing 1 part belt 5000 gap arm floor", "missing 2 part belt 5000 gap arm floor"]
+
+    // Any that was still held would come first.
+    expect send("arm", "wave\n") == "bye bad_command\n"
+  })
+}
