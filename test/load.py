@@ -198,13 +198,20 @@ def every_limit():
             assert subscriber.read(512) == expected
 
 
-def every_limit_on_parts():
-    """One sample places the most rides and answers the most questions, all on the longest path."""
+def every_limit_on_parts(by_maxgap):
+    """One line settles the most rides and answers the most questions, all on the longest path."""
     frames = [str(i).rjust(64, "f") for i in range(257)]
     labels = [str(i).rjust(64, "p") for i in range(4097)]
 
     def move(i, now):
         return f"move {frames[i + 1]} {frames[i]} {now} 1 0 0 0 0 0 1"
+
+    if by_maxgap:
+        release = f"maxgap {frames[2]} 809"  # Its last two samples are 810 µs apart.
+        kind, ending = "lost", f"unplaced gap {frames[2]} {frames[1]}"
+    else:
+        release = move(0, 9000)
+        kind, ending = "found", f"7 0 0 {UNTURNED}"
 
     with broker("every limit on parts", hold="10m"):
         robot = Client()
@@ -217,11 +224,10 @@ def every_limit_on_parts():
         for arm in arms:
             arm.tell([f"where {label} 8999" for label in labels[1:513]])
         start = time.monotonic()
-        robot.tell([move(0, 9000)])
-        print(f"the release of parts: {time.monotonic() - start:.1f} s")
+        robot.tell([release])
+        print(f"the release of parts, {kind}: {time.monotonic() - start:.1f} s")
         expected = [
-            f"found {i} {labels[i]} {frames[256]} 8999 7 0 0 {UNTURNED}".split()
-            for i in range(1, 513)
+            f"{kind} {i} {labels[i]} {frames[256]} 8999 {ending}".split() for i in range(1, 513)
         ]
         for arm in arms:
             assert arm.read(512) == expected
@@ -235,4 +241,5 @@ for shape in product([8, 16, 32, 64, 128], [1, 3], ["arm", "belt"]):
 crowd(64, 3, "arm", command="ride p belt")
 half_close()
 every_limit()
-every_limit_on_parts()
+every_limit_on_parts(by_maxgap=False)
+every_limit_on_parts(by_maxgap=True)
