@@ -3,7 +3,7 @@ part proofs/outcomes
 
 import ./history { Lack, Sample, Time }
 import ./pose { Pose }
-import ./tree { Name, Tree, Update, has_taken, never_descends }
+import ./tree { Name, Tree, Update, has_new_max_gap, has_taken, never_descends }
 
 pub type Missing =
   | no_sample(child: Name, parent: Name, lack: Lack)

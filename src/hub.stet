@@ -7,7 +7,7 @@ must not panic
 part proofs/holds
 
 import tasks
-import ./convert { Missing, hides_no_gap, is_gap_on_path, is_outcome, stays_missing }
+import ./convert { Missing, hides_no_gap, is_gap_on_path, is_outcome, stays_missing, stays_waiting }
 import ./history { Sample, Time }
 import ./parts { Part, Parts, Ride }
 import ./request { Answer, Id, Question, Request }
@@ -197,6 +197,7 @@ pub fn Broker.set_max_gap(edit self, child: Name, max_gap: Int) -> Refusal? {
   // Nothing waits on a gap, so closing one releases nothing.
   is_shorter = @tree.links.get(child) is some(link) and max_gap < link.history.max_gap
   if @tree.set_max_gap(child, max_gap) is some(refusal) { return refusal }
+  proof only_new_gaps_matter(old @tree, child, max_gap, @tree)
   if not is_shorter { return none }
 
   history = @tree.links[child].history

@@ -1,4 +1,4 @@
-// Why a conversion has only one outcome, and which samples leave it alone.
+// Why a conversion has only one outcome, and which changes to a link leave it alone.
 part of convert
 
 proof fn paths_agree(tree: Tree, from: Name, to: Name) {
@@ -101,6 +101,52 @@ pub proof fn stays_missing(
   }
 
   prove if missing is :no_sample(child, _, lack) { has_lack(after, child, seen.time, lack) }
+  prove every path: Path {
+    if is_path(before, path, from, to) { is_path(after, path, from, to) }
+  }
+
+  prove every path: Path {
+    if is_path(before, path, from, to) and is_outcome_along(before, path, seen, :missing(missing)) {
+      is_outcome_along(after, path, seen, :missing(missing))
+    }
+  }
+}
+
+// A link's new longest gap leaves a notice that could wait true, unless it's shorter and the link
+// then has a gap at the sighting's time.
+pub proof fn stays_waiting(
+  before: Tree,
+  child: Name,
+  max_gap: Int,
+  after: Tree,
+  seen: Sample,
+  from: Name,
+  to: Name,
+  missing: Missing,
+) {
+  require has_new_max_gap(before, child, max_gap, after)
+  require is_outcome(before, seen, from, to, :missing(missing)), missing.may_arrive()
+  require max_gap >= before.links[child].history.max_gap
+    or after.links[child].history.lack_at(seen.time) != :gap
+  claim is_outcome(after, seen, from, to, :missing(missing))
+
+  prove every frame: Name {
+    after.links.get(frame)?.parent == before.links.get(frame)?.parent
+      and after.links.has(frame) == before.links.has(frame)
+  }
+
+  prove every frame: Name {
+    has_lack(after, frame, seen.time, :too_old) == has_lack(before, frame, seen.time, :too_old)
+  }
+
+  prove every frame: Name {
+    if has_lack(after, frame, seen.time, :gap) { has_lack(before, frame, seen.time, :gap) }
+  }
+
+  prove every frame: Name {
+    has_lack(after, frame, seen.time, :late) == has_lack(before, frame, seen.time, :late)
+  }
+
   prove every path: Path {
     if is_path(before, path, from, to) { is_path(after, path, from, to) }
   }
