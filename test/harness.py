@@ -1,0 +1,48 @@
+"""Starts the built broker for the scripts in this folder, and talks to it on real sockets."""
+import os
+import socket
+import subprocess
+import time
+from concurrent.futures import ThreadPoolExecutor
+from contextlib import contextmanager
+
+PORT = int(os.environ["PORT"])
+UNTURNED = "0 0 0 1"
+pool = ThreadPoolExecutor(max_workers=8)
+
+
+@contextmanager
+def broker(title, hold):
+    command = [os.environ["PROGRAM"], "--listen", f"127.0.0.1:{PORT}", "--hold", hold]
+    process = subprocess.Popen(command, stdout=subprocess.PIPE)
+    try:
+        assert process.stdout.readline().startswith(b"listening on")
+        start = time.monotonic()
+        yield process
+        print(f"{title}: {time.monotonic() - start:.1f} s")
+        process.terminate()
+        assert process.wait(10) == 0
+    finally:
+        process.kill()
+
+
+class Client:
+    def __init__(self, frame=None):
+        self.socket = socket.create_connection(("127.0.0.1", PORT), timeout=60)
+        self.lines = self.socket.makefile()
+        if frame:
+            assert self.ask([f"subscribe {frame}"]) == [["ok"]]
+
+    def read(self, count):
+        return [self.lines.readline().split() for _ in range(count)]
+
+    def ask(self, lines):
+        """Sends lines without waiting for each reply, and returns the replies."""
+        sending = pool.submit(self.socket.sendall, "".join(f"{line}\n" for line in lines).encode())
+        replies = self.read(len(lines))
+        sending.result()
+        return replies
+
+    def tell(self, lines):
+        for reply in self.ask(lines):
+            assert reply[0] == "ok", reply
