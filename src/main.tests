@@ -873,6 +873,25 @@ test "a subscriber that's cut off as it asks gets an answer for just the questio
   })
 }
 
+test "no line of a subscriber's is run once it's cut off, even one that had already arrived" {
+  set_time_limit(120s)
+  with_server(() => {
+    subscribe("arm")
+
+    // It reads nothing, so the broker stalls in sending with some of these lines still to run.
+    expect write_bytes("arm", "see part arm 5 {at(0.0)}\n".repeat(3000), 0s).bytes() == ""
+    for _ in 0..11 {
+      _ = send("camera", "see part arm 5 {at(0.0)}\n".repeat(1000))
+    }
+
+    reply = see("camera", "arm 5")
+    text = send_last("arm", "")
+    expect text.lines().last() == "bye too_slow"
+    expect 0 < text.count("ok") < 3000 and reply == "ok {text.count("ok") + 11_001}\n"
+    expect see("camera", "arm 5") == "ok {text.count("ok") + 11_002}\n"
+  })
+}
+
 test "when two arms ask as the belt reports and the part is replaced, each gets its one answer" {
   with_belt("10m", () => {
     ride_ahead_of_belt()
