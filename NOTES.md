@@ -16,6 +16,7 @@
 10. Neither a ride nor a question waits longer than the hold. As with a sighting, no hold ends while the broker is busy.
 11. Setting one link's longest gap changes no other link's, and no link's samples.
 12. A `maxgap` that's refused changes nothing.
+13. While I keep reading, nothing that I send costs me an answer that I'm owed, or my `bye`. README.md says how slowly I may read, and for how long.
 
 ## Other rules
 - Only the links between the two frames are needed. One above both of them is never waited for.
@@ -35,7 +36,8 @@
 - A shutdown gives a subscriber about 3 s to read what it's owed, and then drops it with no `bye`.
 - A sighting is converted with the links that the broker has at that moment. So one that arrives ahead of a new `fix` gets the old pose, even if its time is after the new one's.
 - After a sample with a wrong, far-future time, or a clock that was set back, a link refuses samples until it's unlinked.
-- A device that isn't reading isn't read, so it should publish and subscribe on two connections.
+- A line that the broker hasn't run by the time that its subscriber is cut off is never run, even if it was sent earlier.
+- A subscriber's place is free once its last answers have been written, even if it hasn't closed. If the broker is full, a connection that has had its `bye` and is idle may be closed early to make room.
 - Links stay when their device disconnects. Sighting numbers start again at 1 when the broker restarts.
 - A pose that's sent out never has a negative `qw`.
-- A client is dropped after 60 s without starting its first line, finishing one that it has started, or reading what it's sent. Otherwise it may stay silent.
+- A client is dropped after 60 s without starting its first line, or without finishing one that it has started. Otherwise it may stay silent.

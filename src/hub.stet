@@ -20,6 +20,7 @@ import ./tree { Name, Refusal, Tree, Update, differs_only_at, has_new_max_gap, h
 const max_subscribers = 32
 
 const answers_added = tasks.Notify.new()
+const subscriber_closed = tasks.Notify.new()
 const deadline_added = tasks.Notify.new()
 
 pub shared port Hub = Broker {
@@ -36,6 +37,7 @@ pub shared port Hub = Broker {
   close,
   unsubscribe,
   has_answers,
+  is_closed,
   has_backlog,
   take_answers,
 }
@@ -145,8 +147,12 @@ pub fn new(hold: Duration, max_gap: Duration) -> Broker {
 // This is woken when the subscriber has something to be sent.
 pub fn wake_key(id: SubscriberId) -> tasks.Notify { answers_added.derive(id) }
 
+// This is woken when the subscriber is cut off.
+pub fn cut_off_key(id: SubscriberId) -> tasks.Notify { subscriber_closed.derive(id) }
+
 fn wake(id: SubscriberId, subscriber: Subscriber) {
   if not subscriber.outbox.is_empty() { wake_key(id).wake_all() }
+  if subscriber.is_closed { cut_off_key(id).wake_all() }
 }
 
 // Adds a link's sample, and releases whatever was waiting for it, or is now too old for that link
@@ -445,6 +451,8 @@ spec fn Broker.leaves_others(self, before: Broker, id: SubscriberId) -> Bool {
 pub fn Broker.has_answers(self, id: SubscriberId) -> Bool {
   @subscribers.get(id) is some(subscriber) and not subscriber.outbox.is_empty()
 }
+
+pub fn Broker.is_closed(self, id: SubscriberId) -> Bool { @subscribers.get(id)?.is_closed == true }
 
 // Whether a subscriber that still takes sightings has at least `size` answers to be sent.
 pub fn Broker.has_backlog(self, size: Int) -> Bool {

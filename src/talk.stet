@@ -8,6 +8,10 @@ import ./request { Answer }
 
 const max_line_size = 1024
 const answers_per_write = 256
+const discard_size = 64 << 10
+
+// How long a client has to read what the sockets still hold, once its `bye` has been written.
+const time_to_close = 5m
 
 pub const options: listener.Options = listener.Options {
   read_timeout: 60s,
@@ -24,13 +28,48 @@ data TooSlow {}
 
 pub fn handle_connection(edit connection: listener.Connection) {
   run_session(edit connection) catch e {
-    match e {
+    word = match e {
       // A bad line closes the connection, since the client may be speaking some other protocol.
-      Malformed(malformed) => connection.send("bye {malformed.name}\n")
-      TooSlow(_) => connection.send("bye too_slow\n")
+      Malformed(malformed) => malformed.name
+      TooSlow(_) => "too_slow"
+      listener.EndReason(:too_long) => "too_long"
+      listener.EndReason(:idle) => "idle"
       listener.EndReason(reason) => fail reason
     }
+
+    hang_up(edit connection, "bye {word}\n")
   }
+}
+
+// Sends the last line, and waits for the client to close. A socket that's closed answers any input
+// with a reset, which throws away whatever the client hasn't received.
+fn hang_up(edit connection: listener.Connection, goodbye: Str) {
+  socket = connection.socket
+  tasks.cancel_when(
+    () => {
+      connection.send(goodbye)
+      connection.flush()
+    },
+    () => discard_input(socket),
+  )
+
+  Net.shutdown(socket)
+  connection.evict_when_full = :any_idle
+  deadline = Clock.monotonic() + time_to_close
+  while Clock.monotonic() < deadline {
+    connection.mark_idle()  // A shutdown then ends this wait.
+    connection.idle_timeout = deadline - Clock.monotonic()
+    _ = connection.read_some(discard_size) catch _ { return }
+  }
+}
+
+// Runs until it's canceled. Without it, a client could be stuck in a write, and never get to read
+// the last answers that the broker is stuck in sending.
+fn discard_input(socket: net.ConnId) {
+  var input = List<u8>()
+  while Net.read(socket, edit input, discard_size) is :ok(_) and tasks.yield_now() { input.clear() }
+
+  _ = tasks.sleep(forever)
 }
 
 // Fails with the reason that the session ended.
@@ -59,7 +98,11 @@ fn run_session(edit connection: listener.Connection) {
     // However the session ends, a subscriber is first sent all that it's owed.
     if subscription?.id is some(id) and e is not listener.EndReason(:aborted) {
       was_cut_off = Hub.close(id)
-      send_answers(edit connection, Hub.take_answers(id).answers)
+      socket = connection.socket
+      tasks.cancel_when(
+        () => send_answers(edit connection, Hub.take_answers(id).answers),
+        () => discard_input(socket),
+      )
       if was_cut_off { fail TooSlow {} }
     }
 
@@ -73,19 +116,28 @@ fn run_commands(edit connection: listener.Connection, edit subscription: Subscri
     old subscription?.id == id or Hub.subscribe returned some(id)
   }
 
-  loop {
-    command = protocol.parse_command(next_line(edit connection, subscription?.id))
-    connection.send(run_command(command, edit subscription))
+  while subscription is none { run_next_command(edit connection, edit subscription) }
 
-    // Give the subscribers' connections a turn, or many publishers could fill an outbox between
-    // them before any of it was sent. This doesn't wait for anyone to read.
-    if command is :see(..) | :ride(..) and Hub.has_backlog(answers_per_write) {
-      _ = tasks.sleep(0s)
-    }
+  // A subscriber is usually cut off while this task is stuck in sending to it.
+  (socket, id) = (connection.socket, subscription?.id else panic("it has subscribed"))
+  tasks.cancel_when(
+    () => loop { run_next_command(edit connection, edit subscription) },
+    () => if hub.cut_off_key(id).wait_until(test: () => Hub.is_closed(id)) {
+      discard_input(socket)
+    },
+  )
+}
 
-    // An arm may only listen, and a camera may see nothing for hours. TCP keepalive drops the dead.
-    connection.idle_timeout = forever
-  }
+fn run_next_command(edit connection: listener.Connection, edit subscription: Subscription?) {
+  command = protocol.parse_command(next_line(edit connection, subscription?.id))
+  connection.send(run_command(command, edit subscription))
+
+  // Give the subscribers' connections a turn, or many publishers could fill an outbox between
+  // them before any of it was sent. This doesn't wait for anyone to read.
+  if command is :see(..) | :ride(..) and Hub.has_backlog(answers_per_write) { _ = tasks.sleep(0s) }
+
+  // An arm may only listen, and a camera may see nothing for hours. TCP keepalive drops the dead.
+  connection.idle_timeout = forever
 }
 
 // Waits for the client's next line, and sends a subscriber its answers in the meantime.
@@ -106,6 +158,7 @@ fn next_line(edit connection: listener.Connection, subscriber: SubscriberId?) ->
     send_answers(edit connection, batch.answers)
     if batch.is_last { fail TooSlow {} }
     line = connection.read_line_or(max_line_size, hub.wake_key(id), () => Hub.has_answers(id))
+    if Hub.is_closed(id) { continue }  // It was cut off meanwhile, so the line comes too late.
     return line else continue
   }
 }
