@@ -26,6 +26,18 @@ def broker(title, hold):
         process.kill()
 
 
+def cpu_time(process):
+    """The seconds that the broker has computed for, which other programs' load hardly changes."""
+    with open(f"/proc/{process.pid}/stat") as stat:
+        user, system = stat.read().rpartition(")")[2].split()[11:13]
+    return (int(user) + int(system)) / os.sysconf("SC_CLK_TCK")
+
+
+def default_hold(usual_time):
+    """That's 250 ms, unless this machine needs over a quarter of it for the work at its easiest."""
+    return f"{max(250, round(4000 * usual_time))}ms"
+
+
 class Client:
     def __init__(self, frame=None):
         self.socket = socket.create_connection(("127.0.0.1", PORT), timeout=60)
