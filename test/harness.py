@@ -58,3 +58,7 @@ class Client:
     def tell(self, lines):
         for reply in self.ask(lines):
             assert reply[0] == "ok", reply
+
+    def close(self):
+        self.lines.close()
+        self.socket.close()

@@ -1,8 +1,10 @@
 #!/usr/bin/env python3
 """Checks on real sockets that a subscriber that has stopped reading doesn't slow the others."""
+import socket
 import time
+from itertools import product
 
-from harness import UNTURNED, Client, broker, default_hold
+from harness import UNTURNED, Client, broker, cpu_time, default_hold
 
 SIGHTING = f"p floor 5 0.123456789 0.123456789 0.123456789 {UNTURNED}"
 
@@ -29,4 +31,48 @@ def burst_during_a_hold(stopped_count, hold):
         return elapsed
 
 
+# How many have stopped, how many sightings they're behind, and what each did last. A socket holds
+# about 6,000 answers, so they stall during the burst, have stalled, or have been cut off.
+STOPS = [
+    (1, 3000, None),
+    (1, 7000, None),
+    (8, 7000, None),
+    (1, 20_000, None),
+    (1, 7000, lambda arm: arm.socket.sendall(b"wave\n")),
+    (1, 7000, lambda arm: arm.socket.shutdown(socket.SHUT_WR)),
+]
+
+
+def work_for_a_burst(command, camera_count, stopped_count=0, behind=0, last_act=None):
+    """Returns the broker's time for a burst to 32 subscribers, of which some may have stopped."""
+    with broker(f"{camera_count} send {command}, {stopped_count} stopped", "10m") as process:
+        stopped = [Client("floor") for _ in range(stopped_count)]
+        cameras = [Client() for _ in range(camera_count)]
+        cameras[0].tell([f"see {SIGHTING}"] * behind)
+        for arm in stopped if last_act else []:
+            last_act(arm)
+        readers = [Client("floor") for _ in range(32 - stopped_count)]
+        line = {"see": f"see {SIGHTING}", "ride": f"ride p floor {SIGHTING[2:]}"}[command]
+        start = cpu_time(process)
+        for camera in cameras:
+            camera.socket.sendall(f"{line}\n".encode() * (5000 // camera_count))
+        expected = "".join(f"seen {behind + i + 1} {SIGHTING}\n" for i in range(5000))
+        for reader in readers:
+            assert reader.lines.read(len(expected)) == expected
+        work = cpu_time(process) - start
+        for arm in stopped:
+            arm.close()  # The shutdown would wait for it.
+        return work
+
+
+def any_stop():
+    """However a subscriber stops, a burst is about as much work as if it had gone on reading."""
+    for shape in product(["see", "ride"], [1, 4]):
+        usual = work_for_a_burst(*shape)
+        for stop in STOPS:
+            work = work_for_a_burst(*shape, *stop)
+            assert work < 2 * usual + 0.05, (shape, stop, usual, work)
+
+
 burst_during_a_hold(1, default_hold(burst_during_a_hold(0, "10m")))
+any_stop()
