@@ -9,7 +9,7 @@
 3. I'm never sent a position that was guessed from before a link's first sample, or after a moving link's last, or that was blended from two samples more than that link's longest gap apart, as it was set when they were blended.
 4. For each sighting that is published while I'm subscribed, I get exactly one answer: the converted sighting, or a notice that names the missing link.
 5. A sighting waits for a late sample, but never longer than the hold. Its notice is delayed for as long as the broker is busy.
-6. A subscriber that stops reading holds up nobody else, except those who need samples from that same connection.
+6. A subscriber that stops reading doesn't slow what the others are sent. It holds up only those who need samples from that same connection.
 7. I get a `gap` notice only if the link that it names is on my path and has a gap at that time, and it never waits for the hold to end.
 8. A `found` pose is the ride's sighting, put on its carrier as the links stood at the ride's time, and brought to my frame as they stood at the time that I asked about. Neither step is ever guessed.
 9. Each accepted question gets exactly one answer, and nobody else gets it.

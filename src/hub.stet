@@ -38,7 +38,6 @@ pub shared port Hub = Broker {
   unsubscribe,
   has_answers,
   is_closed,
-  has_backlog,
   take_answers,
 }
 
@@ -453,11 +452,6 @@ pub fn Broker.has_answers(self, id: SubscriberId) -> Bool {
 }
 
 pub fn Broker.is_closed(self, id: SubscriberId) -> Bool { @subscribers.get(id)?.is_closed == true }
-
-// Whether a subscriber that still takes sightings has at least `size` answers to be sent.
-pub fn Broker.has_backlog(self, size: Int) -> Bool {
-  @subscribers.any((_, subscriber) => not subscriber.is_closed and subscriber.outbox.size >= size)
-}
 
 pub fn Broker.take_answers(edit self, id: SubscriberId) -> Batch {
   claim identical(result.answers[..], (old self).outbox_of(id)) and @leaves_others(old self, id)

@@ -9,6 +9,7 @@ import tasks
 import server/listener
 import ./hub { Hub }
 import ./talk
+import ./turns { Turns }
 
 data Options is cli.Cli {
   listen: net.Address,        // where devices connect
@@ -19,7 +20,7 @@ data Options is cli.Cli {
 // The exit code is 2 for a bad option, and 1 for any other failure.
 fn main() {
   Options { listen: address, hold, max_gap } = cli.read<Options>("viewpoint")
-  with Hub = hub.new(hold, max_gap) {
+  with Hub = hub.new(hold, max_gap), Turns = turns.new() {
     has_listened = listener.serve(
       address.host,
       address.port,

@@ -5,6 +5,7 @@ import server/listener
 import ./hub { Hub, SubscriberId }
 import ./protocol { Command, Malformed }
 import ./request { Answer }
+import ./turns
 
 const max_line_size = 1024
 const answers_per_write = 256
@@ -131,10 +132,7 @@ fn run_commands(edit connection: listener.Connection, edit subscription: Subscri
 fn run_next_command(edit connection: listener.Connection, edit subscription: Subscription?) {
   command = protocol.parse_command(next_line(edit connection, subscription?.id))
   connection.send(run_command(command, edit subscription))
-
-  // Give the subscribers' connections a turn, or many publishers could fill an outbox between
-  // them before any of it was sent. This doesn't wait for anyone to read.
-  if command is :see(..) | :ride(..) and Hub.has_backlog(answers_per_write) { _ = tasks.sleep(0s) }
+  if command is :see(..) | :ride(..) { turns.give_way() }
 
   // An arm may only listen, and a camera may see nothing for hours. TCP keepalive drops the dead.
   connection.idle_timeout = forever
