@@ -1087,3 +1087,17 @@ test "when a maxgap, a sample and two sightings come at once, each sighting gets
     expect send("arm", "wave\n") == "bye bad_command\n"
   })
 }
+
+test "while a chain reports from its tip down, notices name the same link at the same moment" {
+  (name, line, answer) = each(
+    ("f0", "wave", "missing 1 p f3 5000 late f2 f1\nbye bad_command\n"),
+    ("cell", "move f1 f0 200000 {at(1.0)}", "ok\nmissing 1 p f3 5000 gap f1 f0\n"),
+  )
+  with_long_hold(() => {
+    subscribe("f0")
+    tell_all(List.filled_by(3, i => "move f{i + 1} f{i} 0 {at(1.0)}"))
+    tell_all(["see p f3 5000 {at(0.0)}", "move f3 f2 10000 {at(1.0)}"])
+    expect receive("f0") == ""
+    expect send(name, "{line}\n") + receive("f0") == answer
+  })
+}
