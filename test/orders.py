@@ -3,6 +3,7 @@
 import random
 import socket
 import time
+from itertools import product
 
 from harness import UNTURNED, Client, broker, cpu_time, default_hold
 
@@ -68,5 +69,90 @@ def long_chains():
     assert chain_of_rides(reversed) < 10 * chain_of_rides(list)
 
 
+def scene(name):
+    """Returns the lines that set a cell up, and then one more sample for each of its links.
+
+    Whatever waits between f0 and f128 at times from 5000 to 5511 is released by those samples.
+    """
+    path, beyond = range(1, 129), range(129, 257)
+    first, second = [move(i, 0) for i in path], [move(i, 10_000) for i in path]
+
+    def beside(i, now):
+        return f"move f{i} f64 {now} 1 0 0 {UNTURNED}"
+
+    def above(i, now):
+        return f"move f{0 if i == 129 else i - 1} f{i} {now} 1 0 0 {UNTURNED}"
+
+    if name == "late links":
+        return first, second
+    if name == "new links":
+        return [], [f"fix f{i} f{i - 1} 0 1 0 0 {UNTURNED}" for i in path]
+    if name == "new links beside":
+        return first, second + [beside(i, 0) for i in beyond]
+    if name == "new links above":
+        return first, second + [above(i, 0) for i in beyond]
+    if name == "old samples dropped beside":
+        full = [beside(i, now) for i in beyond for now in [0, *range(6000, 10_095)]]
+        return first + full, second + [beside(i, 20_000) for i in beyond]
+    link = {"gaps beside": beside, "gaps above": above, "gaps below": move}[name]
+    return first + [link(i, 0) for i in beyond], second + [link(i, 900_000) for i in beyond]
+
+
+def work_for_an_order(name, kind, frame, viewer, order):
+    """Has 4,096 requests wait, and returns the broker's time for the samples that release them."""
+    setup, samples = scene(name)
+    times = range(5000, 5512)
+    origin = f"0 0 0 {UNTURNED}"
+    pose = f"{int(frame[1:]) - int(viewer[1:])} 0 0 {UNTURNED}"
+    with broker(f"{name}, {kind}", hold="10m") as process:
+        robot = Client()
+        robot.tell(setup)
+        if kind == "questions":
+            robot.tell([f"ride p{now} {frame} {frame} 0 {origin}" for now in times])
+        elif kind != "sightings":
+            robot.tell([f"ride p{now} {viewer} {frame} {now} {origin}" for now in times])
+        if kind == "rides":
+            robot.tell([f"ride q{i} {viewer} {frame} 5000 {origin}" for i in range(3584)])
+        arms = [Client(viewer) for _ in range(1 if kind == "rides" else 8)]
+        questions = [f"where p{now} {now}" for now in times]
+        if kind == "sightings":
+            robot.tell([f"see p{now} {frame} {now} {origin}" for now in times])
+        elif kind != "rides":
+            for arm in arms:
+                arm.tell(questions)
+
+        start = cpu_time(process)
+        robot.tell(list(order(samples)))
+        work = cpu_time(process) - start
+
+        word = "seen" if kind == "sightings" else "found"
+        source = frame if kind in ["sightings", "questions"] else viewer
+        expected = [f"{word} {now - 4999} p{now} {source} {now} {pose}".split() for now in times]
+        for arm in arms:
+            if kind == "rides":
+                answers = [arm.ask([line]) and arm.read(1)[0] for line in questions]
+            else:
+                answers = arm.read(512)
+            assert answers == expected, answers[0]
+        return work
+
+
+def any_order():
+    """Whatever waits, and whatever the samples do, no order is much more work than the easiest."""
+    kinds = ["sightings", "rides", "questions", "questions behind rides"]
+    ends = [("f128", "f0"), ("f0", "f128")]
+    names = ["new links beside", "new links above", "gaps beside", "gaps above", "gaps below"]
+    cases = [
+        *product(["late links", "new links"], kinds, ends),
+        *product(names, kinds, ends[:1]),
+        ("old samples dropped beside", "sightings", ends[0]),
+    ]
+    for name, kind, (frame, viewer) in cases:
+        orders = [list, reversed, shuffled]
+        works = [work_for_an_order(name, kind, frame, viewer, order) for order in orders]
+        assert max(works) < 6 * min(works) + 0.1, (name, kind, frame, works)
+
+
 half_close_partway()
 long_chains()
+any_order()
