@@ -17,6 +17,7 @@
 11. Setting one link's longest gap changes no other link's, and no link's samples.
 12. A `maxgap` that's refused changes nothing.
 13. While I keep reading, nothing that I send costs me an answer that I'm owed, or my `bye`. README.md says how slowly I may read, and for how long.
+14. The order in which different links send the same samples never stalls the broker.
 
 ## Other rules
 - Only the links between the two frames are needed. One above both of them is never waited for.

@@ -3,16 +3,23 @@ part proofs/outcomes
 
 import ./history { Lack, Sample, Time }
 import ./pose { Pose }
-import ./tree { Name, Tree, Update, has_new_max_gap, has_taken, never_descends }
+import ./tree {
+  Name, Tree, Update, ends_under_none, has_new_max_gap, has_taken, is_short, is_under_along,
+  never_descends,
+}
 
+// `top` is the path's highest frame. A notice leaves it out, but a wait needs it to move on.
 pub type Missing =
-  | no_sample(child: Name, parent: Name, lack: Lack)
+  | no_sample(child: Name, parent: Name, lack: Lack, top: Name)
   | unlinked(from_root: Name, to_root: Name)  // The two frames are in separate trees.
 
 // Samples only come in order, so waiting can't help a sighting that's older than a link's latest.
-pub fn Missing.may_arrive(self) -> Bool { self is not :no_sample(_, _, :too_old | :gap) }
+pub fn Missing.may_arrive(self) -> Bool { self is not :no_sample(_, _, :too_old | :gap, _) }
 
 pub type Outcome = converted(Pose) | missing(Missing)
+
+// A conversion that waits, and what it lacks.
+pub data Wait { from: read Name, to: read Name, time: Time, missing: read Missing }
 
 // Two chains of frames. Each climbs from one end of the path to the nearest frame that's above
 // both ends, or to its own root if there's no such frame.
@@ -72,7 +79,7 @@ pub spec fn is_measured(tree: Tree, from: Name, to: Name, time: Time) -> Bool {
 // A gap notice is never a false alarm.
 pub proof fn names_a_real_gap(tree: Tree, seen: Sample, from: Name, to: Name, missing: Missing) {
   require is_outcome(tree, seen, from, to, :missing(missing))
-  claim if missing is :no_sample(child, parent, :gap) {
+  claim if missing is :no_sample(child, parent, :gap, _) {
     is_gap_on_path(tree, from, to, seen.time, child) and tree.links.get(child)?.parent == parent
   }
 }
@@ -143,7 +150,8 @@ spec fn is_missing_from(tree: Tree, path: Path, time: Time, missing: Missing) ->
       and from_root != to_root
       and not tree.links.has(from_root)
       and not tree.links.has(to_root)
-    :no_sample(child, parent, lack) => path.from.last() == path.to.last()
+    :no_sample(child, parent, lack, top) => path.from.last() == top
+      and path.to.last() == top
       and tree.links.get(child)?.parent == parent
       and (lack is :too_old
         or (is_free_of(tree, path.from, time, :too_old)
@@ -212,7 +220,10 @@ fn missing_link(tree: Tree, path: Path, time: Time) -> Missing? {
   claim (result is none) == is_complete(tree, path, time)
   claim if result is some(missing) { is_missing_from(tree, path, time, missing) }
 
-  if top(path.from) != top(path.to) { return :unlinked(top(path.from), top(path.to)) }
+  if last_frame(path.from) != last_frame(path.to) {
+    return :unlinked(last_frame(path.from), last_frame(path.to))
+  }
+
   lack = try worse(worst_lack(tree, path.from, time), worst_lack(tree, path.to, time))
   first_with_lack(tree, path.from, time, lack) else first_with_lack(tree, path.to, time, lack)
 }
@@ -243,19 +254,55 @@ fn first_with_lack(tree: Tree, chain: [Name], time: Time, lack: Lack) -> Missing
   proved require tree.is_chain(chain)
   claim (result is none) == is_free_of(tree, chain, time, lack)
   claim if result is some(missing) {
-    missing is :no_sample(child, parent, named_lack)
+    missing is :no_sample(child, parent, named_lack, top)
       and named_lack == lack
+      and chain.last() == top
       and tree.links.get(child)?.parent == parent
       and is_first_with(tree, chain, time, lack, child)
   }
 
   for i in 0..chain.size - 1 {
     if tree.links[chain[i]].history.lack_at(time) == lack {
-      return :no_sample(chain[i], chain[i + 1], lack)
+      return :no_sample(chain[i], chain[i + 1], lack, last_frame(chain))
     }
   }
 
   none
+}
+
+// Finds the first link that's late, going up from `frame` to `top`.
+pub fn next_late_link(tree: Tree, frame: Name, top: Name, time: Time) -> Missing? {
+  claim if result is some(next) { is_next_late(tree, frame, top, time, next) }
+  claim terminates
+
+  var child: read Name = frame
+  spec var steps = 0
+  while child != top {
+    decreases tree.headroom(child)
+    invariant steps >= 0 and every chain: [Name] {
+      if tree.is_chain(chain) and chain[0] == frame and chain.last() == top {
+        steps < chain.size
+          and chain[steps] == child
+          and every i in 0..steps { not has_lack(tree, chain[i], time, :late) }
+      }
+    }
+
+    link = try tree.links.get(child)
+    if link.history.is_late(time) { return :no_sample(child, link.parent, :late, top) }
+    child = link.parent
+    spec steps += 1
+  }
+
+  none
+}
+
+pub spec fn is_next_late(tree: Tree, frame: Name, top: Name, time: Time, next: Missing) -> Bool {
+  :no_sample(child, parent, :late, named_top) = next else return false
+  named_top == top and tree.links.get(child)?.parent == parent and every chain: [Name] {
+    if tree.is_chain(chain) and chain[0] == frame and chain.last() == top {
+      is_first_with(tree, chain, time, :late, child)
+    }
+  }
 }
 
 // Returns the pose of the chain's first frame in the coordinates of its last.
@@ -271,7 +318,7 @@ fn pose_in_top(tree: Tree, chain: [Name], time: Time) -> Pose {
   total
 }
 
-fn top(chain: [Name]) -> Name {
+fn last_frame(chain: [Name]) -> Name {
   proved require chain.size > 0
 
   chain[chain.size - 1]

@@ -47,14 +47,17 @@ test "a link above both frames isn't needed" {
 
 test "a link with no samples around the time is named, on either side of the path" {
   (from, to) = each(("camera", "gripper"), ("gripper", "camera"))
-  expect convert(cell(), sample(251), from, to) == :missing(:no_sample("arm", "floor", :late))
-  expect convert(cell(), sample(49), from, to) == :missing(:no_sample("arm", "floor", :too_old))
+  expect convert(cell(), sample(251), from, to)
+    == :missing(:no_sample("arm", "floor", :late, "floor"))
+  expect convert(cell(), sample(49), from, to)
+    == :missing(:no_sample("arm", "floor", :too_old, "floor"))
 }
 
 test "a link that's too old is named ahead of one that's late" {
   tree = tree_of([("a", "floor", sample(10)), ("b", "floor", sample(30))])
   (from, to) = each(("a", "b"), ("b", "a"))
-  expect convert(tree, sample(20), from, to) == :missing(:no_sample("b", "floor", :too_old))
+  expect convert(tree, sample(20), from, to)
+    == :missing(:no_sample("b", "floor", :too_old, "floor"))
 }
 
 test "of several links with the same lack, the first up from the sighting, then the viewer, is named" {
@@ -68,7 +71,7 @@ test "of several links with the same lack, the first up from the sighting, then 
 
   (child, parent) = links[covering]
   expect convert(tree_of(samples), sample(time), "hand", "lens")
-    == :missing(:no_sample(child, parent, lack))
+    == :missing(:no_sample(child, parent, lack, "floor"))
 }
 
 test "frames in separate trees name their roots" {

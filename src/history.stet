@@ -119,6 +119,13 @@ pub fn History.lack_at(self, time: Time) -> Lack? {
   if is_gap(@samples[index].time, @samples[index + 1].time, @max_gap) { :gap } else { none }
 }
 
+// This needs no search, as `lack_at` may.
+pub fn History.is_late(self, time: Time) -> Bool {
+  claim result == (@lack_at(time) == :late)
+
+  @motion is :moving and time > @latest().time
+}
+
 pub fn is_gap(from: Time, to: Time, max_gap: Int) -> Bool { to - from > max_gap }
 
 // The time is strictly between two neighboring samples that are more than the longest gap apart.

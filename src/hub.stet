@@ -7,7 +7,10 @@ must not panic
 part proofs/holds
 
 import tasks
-import ./convert { Missing, hides_no_gap, is_gap_on_path, is_outcome, stays_missing, stays_waiting }
+import ./convert {
+  Missing, Wait, gets_a_new_root, hides_no_gap, is_gap_on_path, is_outcome, moves_up,
+  next_late_link, stays_missing, stays_waiting,
+}
 import ./history { Sample, Time }
 import ./parts { Part, Parts, Ride }
 import ./request { Answer, Id, Question, Request }
@@ -163,31 +166,109 @@ pub fn Broker.add_sample(edit self, update: Update) -> Refusal? {
   old_start = @tree.oldest_time(update.child)
   gap_start = @tree.gap_start(update)
   if @tree.add_sample(update) is some(refusal) { return refusal }
-  change = Change { update, old_start, start: @tree.oldest_time(update.child), gap_start }
+  var change = Change { update, old_start, start: @tree.oldest_time(update.child), gap_start }
   proof waits_stay_true(old @tree, change, @tree)
   proof holds_stay_true(old @tree, change, @tree)
-  @parts.retry(@tree, (time, missing) => change.affects(time, missing))
+  if not any_wait(@parts, @subscribers, wait => change.affects(wait)) { return none }
+
+  // These two are slow to find, and most samples need neither.
+  if old_start is none { change.root = @tree.root_of(update.child) }
+  if any_wait(@parts, @subscribers, wait => change.spoils(wait.time)) {
+    change.under = @tree.frames_under(update.child)
+  }
+
+  change.apply_to_parts(proof_only(old @tree), @tree, edit @parts)
   for id, edit subscriber in @subscribers {
-    subscriber.retry(@tree, held => change.affects(held.request.time(), held.missing))
+    change.apply_to_holds(proof_only(old @tree), @tree, edit subscriber)
     wake(id, subscriber)
   }
 
   none
 }
 
-// The link's samples began at `old_start` before the update, and begin at `start` after it. If the
-// update ends a gap, that began at `gap_start`.
-data Change { update: read Update, old_start: Time?, start: Time?, gap_start: Time? }
-
-// Whether a conversion at this time, which lacked `missing`, has to be tried again.
-fn Change.affects(self, time: Time, missing: Missing) -> Bool {
-  (some(from), some(to)) = (@old_start, @start) else return true  // A new link may join two trees.
-  is_in_gap = @gap_start is some(last) and last < time < @update.sample.time
-  from <= time < to or is_in_gap or was_waiting_for(time, missing, @update)
+fn any_wait(
+  parts: Parts,
+  subscribers: Map<SubscriberId, Subscriber>,
+  test: fn(Wait) -> Bool,
+) -> Bool {
+  parts.any_wait(test) or subscribers.any((_, subscriber) => subscriber.any_wait(test))
 }
 
-fn was_waiting_for(time: Time, missing: Missing, update: Update) -> Bool {
-  time <= update.sample.time and missing is :no_sample(awaited, _, _) and awaited == update.child
+// What a sample did to its link. Every link may report while a request waits, so this has to tell
+// what that means for the request without going over its whole path. That's only done when its two
+// trees are joined, when one side of the path has caught up, or when the wait is over.
+data Change {
+  update: read Update,
+  old_start: Time?,          // when the link's samples began before it
+  start: Time?,              // and when they begin now
+  gap_start: Time?,          // when the gap began, if it ends one
+  root: Name? = none,        // the root above it, if it's new
+  under: Set<Name>? = none,  // the frames that hang from it, if they've been looked for
+}
+
+// Whether the link has just dropped the samples around that time, or left it in a gap.
+fn Change.spoils(self, time: Time) -> Bool {
+  (@old_start is some(from) and @start is some(to) and from <= time < to)
+    or (@gap_start is some(last) and last < time < @update.sample.time)
+}
+
+// Whether the wait may be over, or may now be for something else.
+fn Change.affects(self, wait: Wait) -> Bool {
+  match wait.missing {
+    :unlinked(from_root, to_root) => from_root == @update.child or to_root == @update.child
+    :no_sample(..) if @spoils(wait.time) => @may_be_on_path(wait.from, wait.to)
+    :no_sample(awaited, _, _, _) => wait.time <= @update.sample.time and awaited == @update.child
+  }
+}
+
+// A link is on a path just if one end hangs from it and the other doesn't.
+fn Change.may_be_on_path(self, from: Name, to: Name) -> Bool {
+  under = @under else return true
+  under.has(from) != under.has(to)
+}
+
+// Returns what an affected wait lacks now, or none if it has to be tried again.
+fn Change.next_missing(self, tree: Tree, wait: Wait) -> Missing? {
+  if not @affects(wait) { return none }
+  match wait.missing {
+    :unlinked(from_root, to_root) => {
+      root = try @root
+      if root == from_root or root == to_root { return none }
+      if from_root == @update.child { :unlinked(root, to_root) } else { :unlinked(from_root, root) }
+    }
+    :no_sample(_, parent, :late, top) if not @spoils(wait.time) =>
+      next_late_link(tree, parent, top, wait.time)
+    :no_sample(..) => none
+  }
+}
+
+fn Change.apply_to_parts(self, before: ProofOnly<Tree>, tree: Tree, edit parts: Parts) {
+  proved require @describes(before, tree) and parts.has_true_waits(before)
+  claim parts.has_true_waits(tree)
+  claim parts.matches(old parts, (part, earlier) => part.follows(earlier, tree))
+
+  proof waits_stay_true(before, self, tree)
+  parts.move_on(wait => @next_missing(tree, wait))
+  parts.retry(tree, wait => @affects(wait))
+}
+
+fn Change.apply_to_holds(self, before: ProofOnly<Tree>, tree: Tree, edit subscriber: Subscriber) {
+  proved require @describes(before, tree) and subscriber.has_true_holds(before)
+  claim subscriber.has_true_holds(tree) and subscriber.carries_on(old subscriber, tree, _ => false)
+  claim only_adds(
+    old subscriber.outbox,
+    subscriber.outbox,
+    answer => answer.is_true(tree, subscriber.frame),
+  )
+  claim old subscriber.outbox.size <= subscriber.outbox.size
+
+  proof holds_stay_true(before, self, tree)
+  subscriber.move_on(wait => @next_missing(tree, wait))
+  prove every i, held in subscriber.held {
+    held.request.follows((old subscriber).held[i].request, tree)
+  }
+
+  subscriber.retry(tree, wait => @affects(wait))
 }
 
 // Gives a moving link its own longest gap, and releases whatever is now in a gap of it.
@@ -206,9 +287,9 @@ pub fn Broker.set_max_gap(edit self, child: Name, max_gap: Int) -> Refusal? {
   if not is_shorter { return none }
 
   history = @tree.links[child].history
-  @parts.retry(@tree, (time, _) => history.lack_at(time) == :gap)
+  @parts.retry(@tree, wait => history.lack_at(wait.time) == :gap)
   for id, edit subscriber in @subscribers {
-    subscriber.retry(@tree, held => history.lack_at(held.request.time()) == :gap)
+    subscriber.retry(@tree, wait => history.lack_at(wait.time) == :gap)
     wake(id, subscriber)
   }
 
@@ -223,7 +304,7 @@ pub fn Broker.unlink(edit self, child: Name) -> Bool {
   if not @tree.unlink(child) { return false }
 
   // Whatever waits may now be missing another link than it was, and its notice must say so.
-  @parts.retry(@tree, (_, _) => true)
+  @parts.retry(@tree, _ => true)
   for id, edit subscriber in @subscribers {
     subscriber.retry(@tree, _ => true)
     wake(id, subscriber)

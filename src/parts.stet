@@ -1,5 +1,5 @@
 // The parts that ride on carriers, and each one's place on its carrier.
-import ./convert { Missing, Outcome }
+import ./convert { Missing, Outcome, Wait }
 import ./history { Time }
 import ./pose { Pose }
 import ./sighting { Sighting }
@@ -9,6 +9,8 @@ const max_parts = 4096
 
 // From the sighting's time on, what it saw rests on the carrier.
 pub data Ride { sighting: Sighting, carrier: Name }
+
+pub fn Ride.wait(self, missing: Missing) -> Wait { @sighting.wait(@carrier, missing) }
 
 // Where a ride's sighting is, in its carrier's coordinates. Only one that's waiting ever changes.
 pub type Place = placed(Pose) | waiting(Missing) | unplaced(Missing)
@@ -150,11 +152,61 @@ pub fn Parts.forget(edit self, label: Name) -> Bool {
   @by_label.swap_remove(label) is not none
 }
 
-// Tries again to place each waiting part that `is_affected` picks, by its time and what it lacks.
-pub fn Parts.retry(edit self, tree: Tree, is_affected: fn(Time, Missing) -> Bool) {
+pub fn Parts.any_wait(self, test: fn(Wait) -> Bool) -> Bool {
+  claim result or every _, part in @by_label {
+    if part.place is :waiting(missing) { not test(part.ride.wait(missing)) }
+  }
+
+  @waiting.any(label => {
+    part = @by_label[label]
+    part.place is :waiting(missing) and test(part.ride.wait(missing))
+  })
+}
+
+pub spec fn Part.moved_on(self, next: fn(Wait) -> Missing?) -> Part {
+  if @place is :waiting(missing) and next(@ride.wait(missing)) is some(lacking) {
+    Part { ride: @ride, place: :waiting(lacking) }
+  } else {
+    self
+  }
+}
+
+// Has each waiting part wait for what `next` gives it, if that's anything.
+pub fn Parts.move_on(edit self, next: fn(Wait) -> Missing?) {
+  proved require every wait: Wait {
+    if next(wait) is some(missing) { missing.may_arrive() }
+  }
+
+  claim @matches(old self, (part, earlier) => identical(part, earlier.moved_on(next)))
+
+  for label in @waiting {
+    invariant @by_label.size == old @by_label.size
+    invariant every other: Name {
+      if (old @by_label).get(other) is some(earlier) {
+        @by_label.has(other)
+          and identical(
+            @by_label[other],
+            if _rest.has(other) { earlier } else { earlier.moved_on(next) },
+          )
+      } else {
+        not @by_label.has(other)
+      }
+    }
+
+    edit part = @by_label[label]
+    if part.place is :waiting(missing) and next(part.ride.wait(missing)) is some(lacking) {
+      part.place = :waiting(lacking)
+    }
+  }
+}
+
+// Tries again to place each waiting part that `is_affected` picks.
+pub fn Parts.retry(edit self, tree: Tree, is_affected: fn(Wait) -> Bool) {
   claim @matches(old self, (part, earlier) => part.follows(earlier, tree))
   claim if every _, part in old @by_label {
-    if part.place is :waiting(missing) { is_affected(part.time(), missing) or part.is_true(tree) }
+    if part.place is :waiting(missing) {
+      is_affected(part.ride.wait(missing)) or part.is_true(tree)
+    }
   } {
     @has_true_waits(tree)
   }
@@ -166,7 +218,7 @@ pub fn Parts.retry(edit self, tree: Tree, is_affected: fn(Time, Missing) -> Bool
         @by_label.has(other)
           and if not _rest.has(other)
               and earlier.place is :waiting(missing)
-              and is_affected(earlier.time(), missing) {
+              and is_affected(earlier.ride.wait(missing)) {
                 part = @by_label[other]
                 identical(part.ride, earlier.ride) and part.is_true(tree) and part.waits_if(true)
               } else {
@@ -178,7 +230,7 @@ pub fn Parts.retry(edit self, tree: Tree, is_affected: fn(Time, Missing) -> Bool
     }
 
     edit part = @by_label[label]
-    if part.place is :waiting(missing) and is_affected(part.time(), missing) {
+    if part.place is :waiting(missing) and is_affected(part.ride.wait(missing)) {
       part = Part(part.ride, tree, can_wait: true)
     }
   }

@@ -19,7 +19,7 @@ fn waiting_bolt() -> (Parts, Tree) {
   }
 
   parts.put(Part(Frozen.of(Ride { sighting, carrier: "belt" }), tree, can_wait: true))
-  expect parts.by_label["bolt"].place == :waiting(:no_sample("belt", "floor", :late))
+  expect parts.by_label["bolt"].place == :waiting(:no_sample("belt", "floor", :late, "floor"))
   expect parts.next_deadline() == sighting.deadline
   (parts, tree)
 }
@@ -27,10 +27,10 @@ fn waiting_bolt() -> (Parts, Tree) {
 test "a ride is placed by the sample that it waits for, and stays so" {
   var (parts, tree) = waiting_bolt()
   tree.move_belt(20, 2.0)
-  parts.retry(tree, (_, _) => true)
+  parts.retry(tree, _ => true)
   expect parts.next_deadline() is none
 
-  parts.retry(Tree(100ms), (_, _) => true)
+  parts.retry(Tree(100ms), _ => true)
   parts.expire(Clock.monotonic() + 1h)
   expect parts.by_label["bolt"].place == :placed(placed(4.0, 0.0))
 }
@@ -43,8 +43,8 @@ test "a ride whose hold ends is unplaced for good" {
   parts.expire(Clock.monotonic() + 1s)
   expect parts.next_deadline() is none
   tree.move_belt(20, 2.0)
-  parts.retry(tree, (_, _) => true)
-  expect parts.by_label["bolt"].place == :unplaced(:no_sample("belt", "floor", :late))
+  parts.retry(tree, _ => true)
+  expect parts.by_label["bolt"].place == :unplaced(:no_sample("belt", "floor", :late, "floor"))
 }
 
 test "a part that's forgotten waits no longer" {

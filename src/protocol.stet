@@ -113,7 +113,7 @@ fn question_line(question: Question, outcome: Outcome) -> Text {
 
 fn missing_words(missing: Missing) -> Text {
   match missing {
-    :no_sample(child, parent, lack) => "{lack.name} {child} {parent}"
+    :no_sample(child, parent, lack, _) => "{lack.name} {child} {parent}"
     :unlinked(from_root, to_root) => "unlinked {from_root} {to_root}"
   }
 }

@@ -1,5 +1,5 @@
 // What a subscriber is owed an answer to, and how that answer is worked out.
-import ./convert { Outcome, is_measured, is_never_made_up, is_outcome }
+import ./convert { Missing, Outcome, Wait, is_measured, is_never_made_up, is_outcome }
 import ./history { Sample, Time }
 import ./parts { Part }
 import ./pose { Pose }
@@ -25,12 +25,29 @@ pub fn Request.id(self) -> Id {
   }
 }
 
-// The time at which it needs the links next.
-pub fn Request.time(self) -> Time {
+// The conversion that it needs next, which lacks `missing`.
+pub fn Request.wait(self, viewer: Name, missing: Missing) -> Wait {
   match self {
-    :sighting(sighting) => sighting.sample.time
-    :question(question) if question.part.is_waiting() => question.part.time()
-    :question(question) => question.time
+    :sighting(sighting) => sighting.wait(viewer, missing)
+    :question(question) if question.part.is_waiting() => question.part.ride.wait(missing)
+    :question(question) => Wait {
+      from: question.part.ride.carrier,
+      to: viewer,
+      time: question.time,
+      missing,
+    }
+  }
+}
+
+// What that conversion starts from.
+pub spec fn Request.sample(self) -> Sample {
+  match self {
+    :sighting(sighting) => sighting.sample
+    :question(question) if question.part.place is :placed(pose) => Sample {
+      time: question.time,
+      pose,
+    }
+    :question(question) => question.part.ride.sighting.sample
   }
 }
 

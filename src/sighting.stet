@@ -1,5 +1,5 @@
 // One published position.
-import ./convert { Outcome, is_outcome }
+import ./convert { Missing, Outcome, Wait, is_outcome }
 import ./history { Sample }
 import ./tree { Name, Tree }
 
@@ -15,6 +15,10 @@ pub data Sighting {
 // Whether that's the sighting's outcome for this viewer, as the links now stand.
 pub spec fn Sighting.has_outcome(self, tree: Tree, viewer: Name, outcome: Outcome) -> Bool {
   is_outcome(tree, @sample, @frame, viewer, outcome)
+}
+
+pub fn Sighting.wait(self, viewer: Name, missing: Missing) -> Wait {
+  Wait { from: @frame, to: viewer, time: @sample.time, missing }
 }
 
 pub fn Sighting.convert(self, tree: Tree, viewer: Name) -> Outcome {

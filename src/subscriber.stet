@@ -1,5 +1,5 @@
 // One subscriber, and the answers that it's owed.
-import ./convert { Missing }
+import ./convert { Missing, Wait }
 import ./history { Time }
 import ./parts { Part }
 import ./request { Answer, Id, Question, Request }
@@ -29,7 +29,7 @@ pub type Subscriber {
   }
   claim @asked >= 0
   claim if @is_closed { @held.is_empty() }
-  claim every held in @held { not is_final(held.notice()) }
+  claim every held in @held { not held.is_settled() }
   claim @held.size <= max_held and @held.size + @outbox.size <= max_held + max_unsent
 
 spec fn accepted_count(sightings: [Int], asked: Int, id: Id) -> Int {
@@ -54,6 +54,8 @@ pub proof fn counts_once(subscriber: Subscriber, id: Id) {
 
 pub spec fn Held.is_true(self, tree: Tree, viewer: Name) -> Bool { @notice().is_true(tree, viewer) }
 
+pub spec fn Held.is_settled(self) -> Bool { is_final(@notice()) }
+
 pub spec fn Subscriber.has_true_holds(self, tree: Tree) -> Bool {
   every held in @held { held.is_true(tree, @frame) }
 }
@@ -67,7 +69,7 @@ pub spec fn only_adds(earlier: [Answer], outbox: [Answer], test: fn(Answer) -> B
 
 // Whether waiting for more samples would be of no use.
 spec fn is_final(answer: Answer) -> Bool {
-  answer.outcome is :converted(_) | :missing(:no_sample(_, _, :too_old | :gap))
+  answer.outcome is :converted(_) | :missing(:no_sample(_, _, :too_old | :gap, _))
     or (answer.request is :question(question) and question.part.place is :unplaced(_))
 }
 
@@ -205,21 +207,62 @@ pub fn Subscriber.ask(
   @asked
 }
 
+pub fn Held.wait(self, viewer: Name) -> Wait { @request.wait(viewer, @missing) }
+
+pub fn Subscriber.any_wait(self, test: fn(Wait) -> Bool) -> Bool {
+  @held.any(held => test(held.wait(@frame)))
+}
+
+pub spec fn Held.moved_on(self, viewer: Name, next: fn(Wait) -> Missing?) -> Held {
+  missing = next(@wait(viewer)) else return self
+  if @request is :question(question) and question.part.is_waiting() {
+    part = Part { ride: question.part.ride, place: :waiting(missing) }
+    Held { request: :question(Frozen.of(Question { ..question.value, part })), missing }
+  } else {
+    Held { request: @request, missing }
+  }
+}
+
+// Has each held request wait for what `next` gives it, if that's anything.
+pub fn Subscriber.move_on(edit self, next: fn(Wait) -> Missing?) {
+  proved require every wait: Wait {
+    if next(wait) is some(missing) { missing.may_arrive() }
+  }
+
+  claim identical(self, Subscriber { ..old self, held: @held }) and @held.size == old @held.size
+  claim every i, earlier in old @held { identical(@held[i], earlier.moved_on(@frame, next)) }
+
+  for edit held in @held {
+    if next(held.wait(@frame)) is some(missing) { held.wait_for(missing) }
+  }
+}
+
+// A question's own copy of a waiting ride has to say what it lacks too.
+fn Held.wait_for(edit self, take missing: Missing) {
+  if edit @request is :question(question) and question.part.is_waiting() {
+    question.edit_value(it => { it.part.place = :waiting(missing) })
+  }
+
+  @missing = missing
+}
+
 // Tries again to answer each held request that `is_affected` picks.
-pub fn Subscriber.retry(edit self, tree: Tree, is_affected: fn(Held) -> Bool) {
+pub fn Subscriber.retry(edit self, tree: Tree, is_affected: fn(Wait) -> Bool) {
   claim @carries_on(old self, tree, _ => false)
-  claim if every held in old @held { is_affected(held) or held.is_true(tree, @frame) } {
+  claim if every held in old @held {
+    is_affected(held.wait(@frame)) or held.is_true(tree, @frame)
+  } {
     @has_true_holds(tree)
   }
 
   claim only_adds(old @outbox, @outbox, answer => answer.is_true(tree, @frame))
 
-  if not @held.any(is_affected) { return }
+  if not @any_wait(is_affected) { return }
   waiting = replace(edit @held, [])
   for i, held in waiting {
     invariant is_split(@held, @outbox, waiting[..i], old @outbox)
 
-    if is_affected(held) {
+    if is_affected(held.wait(@frame)) {
       answer_or_hold(edit @outbox, edit @held, held.request.answer(tree, @frame))
     } else {
       @held.push(held)

@@ -59,12 +59,66 @@ pub fn Tree.lineage(self, frame: Name) -> List<Name> {
 
   var frames: List<Name> = [frame]
   while @links.get(frames[frames.size - 1]) is some(link) {
-    decreases @heights.ceiling() - @heights.of(frames[frames.size - 1])
+    decreases @headroom(frames[frames.size - 1])
 
     frames.push(link.parent)
   }
 
   frames
+}
+
+pub fn Tree.root_of(self, frame: Name) -> Name {
+  claim @has_root(frame, result)
+
+  frames = @lineage(frame)
+  frames[frames.size - 1]
+}
+
+pub spec fn Tree.has_root(self, frame: Name, root: Name) -> Bool {
+  not @links.has(root) and any frames: [Name] {
+    @is_chain(frames) and frames[0] == frame and frames.last() == root
+  }
+}
+
+// Returns the child and all the frames below it, which are those that hang from its link.
+pub fn Tree.frames_under(self, child: Name) -> Set<Name> {
+  claim @has_under(child, result)
+
+  var frames = Set.of([child])
+  for frame, _ in @links {
+    invariant every other: Name {
+      frames.has(other) == (@is_under(other, child) and (other == child or not _rest.has(other)))
+    }
+
+    if @finds_above(frame, child) { frames.add(frame) }
+  }
+
+  frames
+}
+
+pub spec fn Tree.has_under(self, child: Name, frames: Set<Name>) -> Bool {
+  every frame: Name { frames.has(frame) == @is_under(frame, child) }
+}
+
+pub spec fn Tree.is_under(self, frame: Name, child: Name) -> Bool {
+  decreases @headroom(frame)
+  claim if result { @heights.of(frame) <= @heights.of(child) }
+
+  frame == child or (@links.has(frame) and @is_under(@links[frame].parent, child))
+}
+
+// Climbs from the frame, and returns whether it meets the child.
+fn Tree.finds_above(self, frame: Name, child: Name) -> Bool {
+  claim result == @is_under(frame, child)
+
+  var above: read Name = frame
+  while above != child {
+    invariant @is_under(above, child) == @is_under(frame, child)
+
+    above = (@links.get(above) else return false).parent
+  }
+
+  true
 }
 
 // Returns none if the child has no link.

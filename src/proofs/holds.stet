@@ -1,5 +1,5 @@
-// Why a sample only has to retry the conversions that its Change affects, and a new longest gap
-// only those that it leaves in a gap.
+// Why a sample only has to retry the conversions that its Change affects and can't move on, and a
+// new longest gap only those that it leaves in a gap.
 part of hub
 
 spec fn Change.describes(self, before: Tree, after: Tree) -> Bool {
@@ -7,49 +7,62 @@ spec fn Change.describes(self, before: Tree, after: Tree) -> Bool {
     and @old_start == before.oldest_time(@update.child)
     and @start == after.oldest_time(@update.child)
     and @gap_start == before.gap_start(@update)
+    and (if @root is some(root) { after.has_root(@update.child, root) })
+    and (if @under is some(frames) { after.has_under(@update.child, frames) })
 }
 
-proof fn others_stay_true(before: Tree, change: Change, after: Tree) {
-  require change.describes(before, after)
-  claim every seen: Sample {
-    every from: Name {
-      every to: Name {
-        every missing: Missing {
-          if is_outcome(before, seen, from, to, :missing(missing))
-              and not change.affects(seen.time, missing) {
-            is_outcome(after, seen, from, to, :missing(missing))
-          }
-        }
+// A wait that isn't affected still lacks what it did, and one that moves on lacks what it's told.
+proof fn wait_stays_true(before: Tree, change: Change, after: Tree, seen: Sample, wait: Wait) {
+  require change.describes(before, after), seen.time == wait.time
+  require is_outcome(before, seen, wait.from, wait.to, :missing(wait.missing))
+  claim change.affects(wait) or is_outcome(after, seen, wait.from, wait.to, :missing(wait.missing))
+  claim if change.next_missing(after, wait) is some(next) {
+    is_outcome(after, seen, wait.from, wait.to, :missing(next))
+  }
+
+  (update, from, to) = (change.update, wait.from, wait.to)
+  if not change.affects(wait) {
+    stays_missing(before, update, after, seen, from, to, wait.missing)
+  } else if change.next_missing(after, wait) is some(next) {
+    match wait.missing {
+      :unlinked(a, b) => if change.root is some(root) {
+        gets_a_new_root(before, update, after, seen, from, to, a, b, root)
       }
+      :no_sample(_, parent, _, top) =>
+        moves_up(before, update, after, seen, from, to, parent, top, next)
     }
-  } by {
-    stays_missing(before, change.update, after, seen, from, to, missing)
   }
 }
 
+// Once it has moved on, a hold is true of the new links, or else is about to be tried again.
 proof fn holds_stay_true(before: Tree, change: Change, after: Tree) {
   require change.describes(before, after)
   claim every held: Held {
     every viewer: Name {
-      if held.is_true(before, viewer) and not change.affects(held.request.time(), held.missing) {
-        held.is_true(after, viewer)
+      moved = held.moved_on(viewer, wait => change.next_missing(after, wait))
+      if held.is_true(before, viewer) and not held.is_settled() {
+        moved.is_true(after, viewer)
+          or (identical(moved, held) and change.affects(held.wait(viewer)))
       }
     }
   } by {
-    others_stay_true(before, change, after)
+    if held.is_true(before, viewer) and not held.is_settled() {
+      wait_stays_true(before, change, after, held.request.sample(), held.wait(viewer))
+    }
   }
 }
 
 proof fn waits_stay_true(before: Tree, change: Change, after: Tree) {
   require change.describes(before, after)
   claim every part: Part {
-    if part.is_true(before)
-        and part.place is :waiting(missing)
-        and not change.affects(part.time(), missing) {
-      part.is_true(after)
+    moved = part.moved_on(wait => change.next_missing(after, wait))
+    if part.is_true(before) and part.place is :waiting(missing) {
+      moved.is_true(after) or (identical(moved, part) and change.affects(part.ride.wait(missing)))
     }
   } by {
-    others_stay_true(before, change, after)
+    if part.is_true(before) and part.place is :waiting(missing) {
+      wait_stays_true(before, change, after, part.ride.sighting.sample, part.ride.wait(missing))
+    }
   }
 }
 
@@ -64,10 +77,17 @@ proof fn only_new_gaps_matter(before: Tree, child: Name, max_gap: Int, after: Tr
   claim every held: Held {
     every viewer: Name {
       if held.is_true(before, viewer)
-          and held.missing.may_arrive()
-          and not may_open_gap(before, child, after, held.request.time()) {
+          and not held.is_settled()
+          and not may_open_gap(before, child, after, held.wait(viewer).time) {
         held.is_true(after, viewer)
       }
+    }
+  } by {
+    (wait, seen) = (held.wait(viewer), held.request.sample())
+    if held.is_true(before, viewer)
+        and not held.is_settled()
+        and not may_open_gap(before, child, after, wait.time) {
+      stays_waiting(before, child, max_gap, after, seen, wait.from, wait.to, held.missing)
     }
   }
 
@@ -78,21 +98,15 @@ proof fn only_new_gaps_matter(before: Tree, child: Name, max_gap: Int, after: Tr
         and not may_open_gap(before, child, after, part.time()) {
       part.is_true(after)
     }
-  }
-
-  prove every seen: Sample {
-    every from: Name {
-      every to: Name {
-        every missing: Missing {
-          if is_outcome(before, seen, from, to, :missing(missing))
-              and missing.may_arrive()
-              and not may_open_gap(before, child, after, seen.time) {
-            is_outcome(after, seen, from, to, :missing(missing))
-          }
-        }
-      }
-    }
   } by {
-    stays_waiting(before, child, max_gap, after, seen, from, to, missing)
+    if part.is_true(before)
+        and part.place is :waiting(missing)
+        and missing.may_arrive()
+        and not may_open_gap(before, child, after, part.time()) {
+      (sighting, carrier) = (part.ride.sighting, part.ride.carrier)
+      stays_waiting(
+        before, child, max_gap, after, sighting.sample, sighting.frame, carrier, missing,
+      )
+    }
   }
 }

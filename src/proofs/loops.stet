@@ -38,3 +38,41 @@ pub proof fn never_descends(tree: Tree, a: [Name], i: Int, j: Int, b: [Name], m:
   chain_rises(tree, a[i..], j - i)
   if m < n { chain_rises(tree, b[m..], n - m) }
 }
+
+// A chain's first frame is under the child just if the chain meets the child, or its last frame is.
+pub proof fn is_under_along(tree: Tree, frames: [Name], index: Int, child: Name) {
+  require tree.is_chain(frames), 0 <= index < frames.size
+  claim tree.is_under(frames[0], child)
+    == ((any i in 0..index { frames[i] == child }) or tree.is_under(frames[index], child))
+
+  if index > 0 { is_under_along(tree, frames, index - 1, child) }
+}
+
+pub proof fn ends_under_none(tree: Tree, frames: [Name], index: Int) {
+  require tree.is_chain(frames), 0 <= index < frames.size - 1
+  claim not tree.is_under(frames[frames.size - 1], frames[index])
+
+  chain_rises(tree, frames[index..], frames.size - 1 - index)
+}
+
+// Each step up a link leaves less of this, so every climb ends.
+pub spec fn Tree.headroom(self, frame: Name) -> Int {
+  claim result >= 0
+
+  @heights.ceiling() - @heights.of(frame)
+}
+
+// A chain crosses no link twice.
+pub proof fn is_short(tree: Tree, frames: [Name]) {
+  require tree.is_chain(frames)
+  claim frames.size <= tree.links.size + 1
+
+  children = frames[..frames.size - 1]
+  prove every j in 0..children.size {
+    every i in 0..j { children[i] != children[j] }
+  } by {
+    chain_rises(tree, frames[i..], j - i)
+  }
+
+  pigeonhole(children, child => child, tree.links.keys())
+}
