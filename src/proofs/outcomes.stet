@@ -92,7 +92,7 @@ pub proof fn stays_missing(
     if missing is :no_sample(..) {
       if is_spoiled(before, update, after, seen.time) or not before.links.has(update.child) {
         parts_the_ends(after, path, from, to, update.child)
-        prove not path.crosses(update.child)
+        prove not path.crosses(update.child)  // It's above both ends or neither, or it's new.
         ignores_other_links(before, update, after, path, seen.time, missing)
       } else {
         only_catches_up(before, update, after, seen.time)
@@ -177,9 +177,6 @@ proof fn parts_the_ends(tree: Tree, path: Path, from: Name, to: Name, child: Nam
     if path.from[i] == path.to[k] {
       steps = min(m - i, n - k)
       climb_alike(tree, path.from, path.to, i, k, steps)
-      climb_alike(tree, path.from, path.to, i, k, steps - 1)
-      if i + steps < m { never_descends(tree, path.from, i + steps, m, path.to, n, n) }
-      if k + steps < n { never_descends(tree, path.to, k + steps, n, path.from, m, m) }
     }
   }
 }
@@ -234,7 +231,6 @@ proof fn moves_up_a_chain(
   require is_next_late(after, parent, top, time, next)
   claim next is :no_sample(late, _, _, _) and is_first_with(after, chain, time, :late, late)
 
-  only_catches_up(before, update, after, time)
   :no_sample(found, _, _, _) = next else return
   prove every at in 0..chain.size - 1 {
     if chain[at] == update.child
@@ -243,9 +239,7 @@ proof fn moves_up_a_chain(
     }
   } by {
     rest = chain[at + 1..]
-    prove after.is_chain(rest) and rest[0] == parent and rest.last() == top
     prove is_first_with(after, rest, time, :late, found)
-    prove every i in at + 1..chain.size { chain[i] == rest[i - at - 1] }
   }
 }
 
@@ -270,8 +264,6 @@ pub proof fn gets_a_new_root(
   claim if b == update.child {
     is_outcome(after, seen, from, to, :missing(:unlinked(a, root)))
   }
-
-  prove before.has_root(from, a) and before.has_root(to, b) and a != b
 
   if a == update.child or b == update.child {
     climbs_on(before, update, after, from, a, root)
@@ -310,7 +302,6 @@ proof fn climbs_on(
   } by {
     whole = start + rest[1..]
     is_short(after, whole)
-    prove after.is_chain(whole) and whole[0] == frame and whole.last() == root
   }
 }
 
