@@ -36,7 +36,7 @@
 - A part that was forgotten or dropped leaves nothing behind, so its next ride may have any TIME. An unplaced ride still refuses an earlier one.
 - A shutdown gives a subscriber about 3 s to read what it's owed, and then drops it with no `bye`.
 - A sighting is converted with the links that the broker has at that moment. So one that arrives ahead of a new `fix` gets the old pose, even if its time is after the new one's.
-- After a sample with a wrong, far-future time, or a clock that was set back, a link refuses samples until it's unlinked.
+- After its device's clock is set back, a link refuses samples until it's unlinked or the clock has caught up.
 - A line that the broker hasn't run by the time that its subscriber is cut off is never run, even if it was sent earlier.
 - A subscriber's place is free once its last answers have been written, even if it hasn't closed. If the broker is full, a connection that has had its `bye` and is idle may be closed early to make room.
 - Links stay when their device disconnects. Sighting numbers start again at 1 when the broker restarts.

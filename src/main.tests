@@ -1069,6 +1069,55 @@ test "a sample ends a hold for another link just if it leaves a gap by its own l
   })
 }
 
+const far_future = 9_000_000_000_000_000_000
+
+test "after a far-future fix, sightings get the old calibration until the link is unlinked" {
+  with_belt_and_arm(() => {
+    tell_all(["fix cam floor 0 {at(0.0)}", "fix cam floor {far_future} {at(1.0)}"])
+    real_fix = "fix cam floor 10000 {at(1.0)}"
+    expect tell(real_fix) == "error out_of_order\n"
+    expect sight("a cam 20000") == "seen 1 a cam 20000 {at(0.0)}\n"
+    tell_all(["unlink cam", real_fix])
+    expect sight("a cam 20000") == "seen 2 a cam 20000 {at(1.0)}\n"
+  })
+}
+
+test "after a far-future move within its maxgap, a belt stands still until it's unlinked" {
+  with_belt_and_arm(() => {
+    tell_all(["maxgap belt {far_future}", "move belt floor {far_future} {at(1.0)}"])
+    real_move = "move belt floor 20000 {at(1.0)}"
+    expect tell(real_move) == "error out_of_order\n"
+    expect sight("a belt 20000") == "seen 1 a belt 20000 {at(0.0)}\n"
+    tell_all(["unlink belt", real_move])
+    expect sight("a belt 20000") == "seen 2 a belt 20000 {at(1.0)}\n"
+  })
+}
+
+test "after a far-future first sample, sightings are too old until the link is unlinked" {
+  command = each("move", "fix")
+  with_belt_and_arm(() => {
+    tell_all(["{command} cam floor {far_future} {at(0.0)}"])
+    real_sample = "{command} cam floor 20000 {at(1.0)}"
+    expect tell(real_sample) == "error out_of_order\n"
+    expect sight("a cam 20000") == "missing 1 a cam 20000 too_old cam floor\n"
+    tell_all(["unlink cam", real_sample])
+    expect sight("a cam 20000") == "seen 2 a cam 20000 {at(1.0)}\n"
+  })
+}
+
+test "a far-future ride blocks its label until that's forgotten" {
+  with_belt_and_arm(() => {
+    tell_all(["ride bolt belt floor {far_future} {at(0.0)}"])
+    _ = receive("floor")
+    real_ride = "ride bolt belt floor 0 {at(1.0)}"
+    expect tell(real_ride) == "error out_of_order\n"
+    expect send("floor", "where bolt 0\n") == "error too_early\n"
+    tell_all(["forget bolt", real_ride])
+    expect receive("floor") == "seen 2 bolt floor 0 {at(1.0)}\n"
+    expect send("floor", "where bolt 0\n") == "ok 1\nfound 1 bolt belt 0 {at(1.0)}\n"
+  })
+}
+
 test "when a maxgap, a sample and two sightings come at once, each sighting gets one notice" {
   with_belt_and_arm(() => {
     subscribe("arm")
