@@ -1,7 +1,7 @@
 # Notes
 
 ## Open questions
-- Should a shorter `maxgap` undo a part's place that was blended across what's now a gap? Today the place stays, as it does when links change in any other way, so that part is still `found` until its next `ride`.
+None.
 
 ## Rules that must always hold
 1. A sighting reaches me in my own frame's coordinates, as every link between the two frames stood at the sighting's time.

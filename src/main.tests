@@ -1118,6 +1118,22 @@ test "a far-future ride blocks its label until that's forgotten" {
   })
 }
 
+test "after its carrier's zero changes, a part is found in the wrong place until its next ride" {
+  with_long_hold(() => {
+    subscribe("floor")
+    tell_all([
+      "move belt floor 0 {at(100.0)}",
+      "ride bolt belt floor 0 {at(1.0)}",
+      "unlink belt",
+      "move belt floor 1000 {at(0.0)}",
+    ])
+    _ = receive("floor")
+    expect send("floor", "where bolt 1000\n") == "ok 1\nfound 1 bolt belt 1000 {at(-99.0)}\n"
+    _ = tell("ride bolt belt floor 1000 {at(1.0)}") + receive("floor")
+    expect send("floor", "where bolt 1000\n") == "ok 2\nfound 2 bolt belt 1000 {at(1.0)}\n"
+  })
+}
+
 test "when a maxgap, a sample and two sightings come at once, each sighting gets one notice" {
   with_belt_and_arm(() => {
     subscribe("arm")
