@@ -1,5 +1,7 @@
 # Reviews
 
+Each describes the commit that it names. The three bugs have since been fixed, and the owner has settled the other points as README.md and NOTES.md now describe them.
+
 ## 2027-01-09, at 2d3f186
 
 `P(x)` stands for `x 0 0 0 0 0 1`. Everything was run on the built program, over TCP.
