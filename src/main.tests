@@ -5,9 +5,14 @@ import server/scenarios { checkpoint, close, send_sigterm, wait, write_bytes, wr
 
 with scenarios
 
-// Each `send` takes up to a second, so the hold is long enough for several.
-fn with_server(scenario: fn()) {
-  scenarios.run(main, settings: ["--listen", "127.0.0.1:8090", "--hold", "10s"], scenario)
+// Runs the scenario against a fresh broker. An option that's none is left out. Few tests wait out
+// this hold, so an answer that arrives wasn't held until its deadline. One of 10 s is still long
+// enough for several sends.
+fn with_broker(hold: Str? = "10m", max_gap: Str? = none, scenario: fn()) {
+  var settings: List<Str> = ["--listen", "127.0.0.1:8090"]
+  if hold is some(time) { settings.extend(["--hold", time]) }
+  if max_gap is some(time) { settings.extend(["--max-gap", time]) }
+  scenarios.run(main, settings: settings, scenario)
 }
 
 // Sends text on the named connection, which stays open, and returns what arrives within a second.
@@ -30,7 +35,7 @@ fn see(connection: Str, frame_and_time: Str, x: Int = 0) -> Text {
 fn subscribe(frame: Str) { expect send(frame, "subscribe {frame}\n") == "ok\n" }
 
 test "devices share one tree, and a refusal leaves the connection open" {
-  with_server(() => {
+  with_broker(hold: "10s", () => {
     expect move("a", "arm floor 0") == "ok\n"
     expect move("b", "arm wall 0") == "error has_parent floor\n"
     expect move("b", "floor arm 0") == "error forms_loop\n"
@@ -40,7 +45,7 @@ test "devices share one tree, and a refusal leaves the connection open" {
 }
 
 test "when three devices each add a side of a loop at once, just one is refused" {
-  with_server(() => {
+  with_broker(hold: "10s", () => {
     replies = simulate(
       only: [],
       () => tasks.map_index(3, i => move("device{i}", "frame{i} frame{(i + 1) % 3} 0")),
@@ -50,7 +55,7 @@ test "when three devices each add a side of a loop at once, just one is refused"
 }
 
 test "each subscriber gets a sighting in its own frame, or a notice" {
-  with_server(() => {
+  with_broker(hold: "10s", () => {
     for frame in ["floor", "left", "right", "cart"] { subscribe(frame) }
 
     _ = move("arms", "left floor 100", 10) + move("arms", "left floor 200", 20)
@@ -66,7 +71,7 @@ test "each subscriber gets a sighting in its own frame, or a notice" {
 }
 
 test "a wrist turns the shortest way between samples about different axes" {
-  with_server(() => {
+  with_broker(hold: "10s", () => {
     subscribe("floor")
     expect send("robot", "move w floor 0 0 0 0 0.707106781 0 0 0.707106781\n") == "ok\n"
     expect send("robot", "move w floor 100 0 0 0 0 0 0.707106781 0.707106781\n") == "ok\n"
@@ -78,7 +83,7 @@ test "a wrist turns the shortest way between samples about different axes" {
 }
 
 test "a fixed link isn't waited for, and a new calibration leaves the past alone" {
-  with_server(() => {
+  with_broker(hold: "10s", () => {
     subscribe("floor")
     expect send("camera", "fix camera floor 0 5 0 0 0 0 0 1\n") == "ok\n"
     expect send("camera", "fix camera floor 1000 6 0 0 0 0 0 1\n") == "ok\n"
@@ -89,7 +94,7 @@ test "a fixed link isn't waited for, and a new calibration leaves the past alone
 }
 
 test "a link can't change between moving and fixed" {
-  with_server(() => {
+  with_broker(hold: "10s", () => {
     _ = send("a", "fix camera floor 0 0 0 0 0 0 0 1\n") + move("a", "arm floor 0")
     expect move("a", "camera floor 1") == "error is_fixed\n"
     expect send("a", "fix arm floor 1 0 0 0 0 0 0 1\n") == "error is_moving\n"
@@ -97,7 +102,7 @@ test "a link can't change between moving and fixed" {
 }
 
 test "a tool moves to another arm, and its new link isn't used for earlier sightings" {
-  with_server(() => {
+  with_broker(hold: "10s", () => {
     subscribe("right")
     _ = move("robot", "left right 0", 10) + move("robot", "left right 900", 10)
     _ = move("robot", "tool left 100", 1)
@@ -112,7 +117,7 @@ test "a tool moves to another arm, and its new link isn't used for earlier sight
 }
 
 test "a notice names what is missing when it's sent" {
-  with_server(() => {
+  with_broker(hold: "10s", () => {
     subscribe("arm")
     _ = move("robot", "arm floor 0") + see("camera", "floor 5") + send("robot", "unlink arm\n")
     wait(10s)
@@ -121,7 +126,7 @@ test "a notice names what is missing when it's sent" {
 }
 
 test "a sighting waits for each late link on its path, and only for those" {
-  with_server(() => {
+  with_broker(hold: "10s", () => {
     subscribe("arm")
     subscribe("gripper")
     _ = move("robot", "arm floor 100", 10) + move("robot", "gripper arm 100", 1)
@@ -141,7 +146,7 @@ test "a sighting waits for each late link on its path, and only for those" {
 }
 
 test "a sighting waits for a link's first sample, which may come too late in time" {
-  with_server(() => {
+  with_broker(hold: "10s", () => {
     subscribe("arm")
     _ = see("camera", "floor 99") + see("camera", "floor 100")
     _ = move("robot", "arm floor 100", 10)
@@ -151,7 +156,7 @@ test "a sighting waits for a link's first sample, which may come too late in tim
 }
 
 test "a sighting from the far future delays no other, and gets one notice" {
-  with_server(() => {
+  with_broker(hold: "10s", () => {
     subscribe("arm")
     _ = move("robot", "arm floor 100")
     _ = see("camera", "floor 9223372036854775807") + see("camera", "floor 100")
@@ -164,7 +169,7 @@ test "a sighting from the far future delays no other, and gets one notice" {
 }
 
 test "by default, each sighting is held for 250 ms" {
-  scenarios.run(main, settings: ["--listen", "127.0.0.1:8090"], () => {
+  with_broker(hold: none, () => {
     subscribe("arm")
 
     for number in 1..=2 {
@@ -177,7 +182,7 @@ test "by default, each sighting is held for 250 ms" {
 }
 
 test "each held sighting has its own deadline" {
-  with_server(() => {
+  with_broker(hold: "10s", () => {
     subscribe("arm")
     _ = see("camera", "floor 2")
     wait(5s)
@@ -190,7 +195,7 @@ test "each held sighting has its own deadline" {
 }
 
 test "when cameras and an arm publish at once, each sighting is converted once" {
-  with_server(() => {
+  with_broker(hold: "10s", () => {
     subscribe("arm")
     _ = move("robot", "arm floor 0")
     simulate(only: [], () => {
@@ -207,7 +212,7 @@ test "when cameras and an arm publish at once, each sighting is converted once" 
 }
 
 test "a subscription starts with the next sighting, and a connection has only one" {
-  with_server(() => {
+  with_broker(hold: "10s", () => {
     expect see("arm", "arm 0") == "ok 1\n"
     subscribe("arm")
     expect send("arm", "subscribe floor\n") == "error already_subscribed\n"
@@ -216,7 +221,7 @@ test "a subscription starts with the next sighting, and a connection has only on
 }
 
 test "a link outlasts its device's connection" {
-  with_server(() => {
+  with_broker(hold: "10s", () => {
     subscribe("arm")
     _ = move("robot", "arm floor 0") + see("camera", "floor 5")
     close("robot")
@@ -227,7 +232,7 @@ test "a link outlasts its device's connection" {
 }
 
 test "a subscriber gets nothing that was held for the one whose place it took" {
-  with_server(() => {
+  with_broker(hold: "10s", () => {
     subscribe("arm")
     subscribe("cart")
     _ = see("camera", "floor 5")
@@ -241,7 +246,7 @@ test "a subscriber gets nothing that was held for the one whose place it took" {
 }
 
 test "with no hold, a late link is named at once" {
-  scenarios.run(main, settings: ["--listen", "127.0.0.1:8090", "--hold", "0ms"], () => {
+  with_broker(hold: "0ms", () => {
     subscribe("arm")
     _ = move("robot", "arm floor 0")
     expect send("arm", "see part floor 5 0 0 0 0 0 0 1\n")
@@ -250,7 +255,7 @@ test "with no hold, a late link is named at once" {
 }
 
 test "a subscriber that leaves makes room for another" {
-  with_server(() => {
+  with_broker(hold: "10s", () => {
     for i in 0..32 { subscribe("arm{i}") }
 
     expect send("extra", "subscribe extra\n") == "error too_many_subscribers\n"
@@ -261,7 +266,7 @@ test "a subscriber that leaves makes room for another" {
 }
 
 test "only a client that has never sent a command is dropped for its silence" {
-  with_server(() => {
+  with_broker(hold: "10s", () => {
     subscribe("arm")
     expect see("camera", "arm 0") == "ok 1\n"
     expect receive("stranger") == ""
@@ -273,7 +278,7 @@ test "only a client that has never sent a command is dropped for its silence" {
 }
 
 test "a line that isn't a command closes the connection" {
-  with_server(() => {
+  with_broker(hold: "10s", () => {
     reply = write_bytes("a", "wave arm\nmove arm floor 0 0 0 0 0 0 0 1\n", 1s)
     expect reply.bytes() == "bye bad_command\n"
     expect reply.is_closed()
@@ -282,7 +287,7 @@ test "a line that isn't a command closes the connection" {
 }
 
 test "a shutdown doesn't wait for an idle client" {
-  with_server(() => {
+  with_broker(hold: "10s", () => {
     expect move("a", "arm floor 0") == "ok\n"
     since = checkpoint()
     send_sigterm()
@@ -296,7 +301,7 @@ test "a shutdown doesn't wait for an idle client" {
 const held_notice = "missing 1 part floor 5 unlinked floor arm\n"
 
 test "a shutdown first answers the held sightings" {
-  with_server(() => {
+  with_broker(hold: "10s", () => {
     subscribe("arm")
     _ = see("camera", "floor 5")
     send_sigterm()
@@ -306,7 +311,7 @@ test "a shutdown first answers the held sightings" {
 
 test "a subscriber's bad line first answers its held sightings" {
   (line, reason) = each(("wave", "bad_command"), ("x".repeat(1025), "too_long"))
-  with_server(() => {
+  with_broker(hold: "10s", () => {
     subscribe("arm")
     _ = see("camera", "floor 5")
     expect send("arm", "{line}\n") == "{held_notice}bye {reason}\n"
@@ -314,7 +319,7 @@ test "a subscriber's bad line first answers its held sightings" {
 }
 
 test "a subscriber that's partway through a line is still sent its answers" {
-  with_server(() => {
+  with_broker(hold: "10s", () => {
     expect send("arm", "subscribe arm\nunli") == "ok\n"
     _ = see("camera", "arm 5")
     expect receive("arm") == "seen 1 part arm 5 0 0 0 0 0 0 1\n"
@@ -324,7 +329,7 @@ test "a subscriber that's partway through a line is still sent its answers" {
 
 test "a subscriber that stops reading delays nobody, and what it does get has no holes" {
   set_time_limit(120s)
-  with_server(() => {
+  with_broker(hold: "10s", () => {
     subscribe("arm")
     expect send("stalled", "subscribe arm\n") == "ok\n"
     for _ in 0..15 {
@@ -371,7 +376,7 @@ fn receive_in_shutdown(connection: Str) -> Text {
 
 test "a subscriber that was cut off is told so, even if the broker shuts down first" {
   set_time_limit(120s)
-  with_server(() => {
+  with_broker(hold: "10s", () => {
     fall_behind(15)
     text = receive_in_shutdown("arm")
     expect text.lines().size < 15_000
@@ -388,7 +393,7 @@ test "however a session ends, a subscriber gets every answer or is told that it 
     ("unli", "idle"),
     ("", "shutting_down"),
   )
-  with_server(() => {
+  with_broker(hold: "10s", () => {
     fall_behind(thousands)
     text = if reason == "shutting_down" {
       receive_in_shutdown("arm")
@@ -403,7 +408,7 @@ test "however a session ends, a subscriber gets every answer or is told that it 
 }
 
 test "a sighting that there's no room to hold gets its notice at once" {
-  with_server(() => {
+  with_broker(hold: "10s", () => {
     subscribe("arm")
     _ = send("camera", "see part floor 5 0 0 0 0 0 0 1\n".repeat(513))
     expect receive("arm") == "missing 513 part floor 5 unlinked floor arm\n"
@@ -414,7 +419,7 @@ test "a sighting that there's no room to hold gets its notice at once" {
 }
 
 test "a subscriber that stalls in a line, or never reads again, is dropped after a minute" {
-  with_server(() => {
+  with_broker(hold: "10s", () => {
     expect send("mumbler", "subscribe arm\nunli") == "ok\n"
     wait(61s)
     expect receive("mumbler") == "bye idle\n"
@@ -434,7 +439,7 @@ test "a subscriber that stalls in a line, or never reads again, is dropped after
 
 test "a client that takes over a minute to finish a line is dropped, though it's never silent" {
   first_line = each("", "unlink arm\n", "subscribe arm\n")
-  with_server(() => {
+  with_broker(hold: "10s", () => {
     _ = send("mumbler", first_line)
     for pause in [25s, 25s, 15s] {
       _ = see("camera", "arm 5")
@@ -448,7 +453,7 @@ test "a client that takes over a minute to finish a line is dropped, though it's
 
 test "each line has a minute of its own, even if the next one has always begun" {
   first_line = each("unlink arm\n", "subscribe arm\n")
-  with_server(() => {
+  with_broker(hold: "10s", () => {
     _ = send("arm", first_line + "unli")
     for _ in 0..4 {
       wait(50s)
@@ -457,18 +462,8 @@ test "each line has a minute of its own, even if the next one has always begun" 
   })
 }
 
-// No test waits out this hold, so an answer that arrives wasn't held until its deadline.
-fn with_long_hold(scenario: fn()) {
-  scenarios.run(main, settings: ["--listen", "127.0.0.1:8090", "--hold", "10m"], scenario)
-}
-
-fn with_max_gap(max_gap: Str, scenario: fn()) {
-  settings = ["--listen", "127.0.0.1:8090", "--hold", "10m", "--max-gap", max_gap]
-  scenarios.run(main, settings: settings, scenario)
-}
-
 test "a sighting from an arm's outage gets a notice, and the link works again afterward" {
-  with_long_hold(() => {
+  with_broker(() => {
     subscribe("gripper")
     expect move("robot", "gripper floor 1000000") == "ok\n"
     expect see("camera", "floor 1500000", 1) == "ok 1\n"
@@ -484,7 +479,7 @@ test "a sighting from an arm's outage gets a notice, and the link works again af
 }
 
 test "after a far-future sample, sightings get a notice until the link is unlinked" {
-  with_long_hold(() => {
+  with_broker(() => {
     subscribe("floor")
     expect move("belt", "belt floor 1000000") == "ok\n"
     expect send("belt", "move belt floor 9000000000000000 0.01 0 0 0 0 0 1\n") == "ok\n"
@@ -516,15 +511,15 @@ fn check_edges(halfway_answer: Str) {
 }
 
 test "by default, samples may be just 100 ms apart, and a sample's own time is always covered" {
-  with_long_hold(() => check_edges("seen 1 part belt 50000 0.5 0 0 0 0 0 1"))
+  with_broker(() => check_edges("seen 1 part belt 50000 0.5 0 0 0 0 0 1"))
 }
 
 test "with a longest gap of zero, only a sample's own time is covered" {
-  with_max_gap("0s", () => check_edges("missing 1 part belt 50000 gap belt floor"))
+  with_broker(max_gap: "0s", () => check_edges("missing 1 part belt 50000 gap belt floor"))
 }
 
 test "a longer --max-gap bridges an outage" {
-  with_max_gap("1s", () => {
+  with_broker(max_gap: "1s", () => {
     subscribe("gripper")
     _ = move("robot", "gripper floor 1000000") + see("camera", "floor 1500000", 1)
     _ = move("robot", "gripper floor 2000000")
@@ -533,7 +528,7 @@ test "a longer --max-gap bridges an outage" {
 }
 
 test "a gap ends a hold that was for another link, with one notice" {
-  with_long_hold(() => {
+  with_broker(() => {
     subscribe("arm")
     _ = move("belt", "belt floor 0") + move("robot", "arm floor 0") + see("camera", "belt 50000")
     expect receive("arm") == ""
@@ -547,7 +542,7 @@ test "a gap ends a hold that was for another link, with one notice" {
 }
 
 test "a gap is named after a link that's too old, and ahead of one that's late" {
-  with_long_hold(() => {
+  with_broker(() => {
     subscribe("arm")
     _ = move("belt", "belt floor 0") + move("belt", "belt floor 900000")
     _ = move("robot", "arm floor 300000") + move("robot", "arm floor 600000")
@@ -562,7 +557,7 @@ test "a gap is named after a link that's too old, and ahead of one that's late" 
 }
 
 test "a fixed link has no gaps, and one off the path doesn't matter" {
-  with_long_hold(() => {
+  with_broker(() => {
     subscribe("cart")
     _ = move("cart", "cart floor 0") + move("cart", "cart floor 9000000", 5)
     expect send("camera", "fix camera cart 0 1 0 0 0 0 0 1\n") == "ok\n"
@@ -573,7 +568,7 @@ test "a fixed link has no gaps, and one off the path doesn't matter" {
 }
 
 test "the largest times leave a gap, even if the longest gap is over a century" {
-  with_max_gap("1000000h", () => {
+  with_broker(max_gap: "1000000h", () => {
     subscribe("floor")
     _ = move("belt", "belt floor 0") + move("belt", "belt floor 9223372036854775807", 1)
     _ = see("camera", "belt 1") + see("camera", "belt 9223372036854775807")
@@ -585,7 +580,7 @@ test "the largest times leave a gap, even if the longest gap is over a century" 
 }
 
 test "when an arm comes back as cameras publish, each sighting from its outage gets one notice" {
-  with_long_hold(() => {
+  with_broker(() => {
     subscribe("arm")
     _ = move("robot", "arm floor 0")
     simulate(only: [], () => {
@@ -612,21 +607,19 @@ fn tell(line: Str) -> Text { send("cell", "{line}\n") }
 fn ride(time: Int) -> Text { tell("ride bolt belt cam {time} {at(0.25)}") }
 
 // A camera, and a belt and a gripper whose samples reach 200000. The gripper has a subscriber.
-fn with_belt(hold: Str, scenario: fn()) {
-  scenarios.run(main, settings: ["--listen", "127.0.0.1:8090", "--hold", hold], () => {
-    expect tell("fix cam floor 0 {at(1.0)}") == "ok\n"
-    for (time, belt, gripper) in [(0, 0.0, 3.0), (100000, 0.5, 3.0), (200000, 1.0, 2.5)] {
-      expect tell("move belt floor {time} {at(belt)}") == "ok\n"
-      expect tell("move gripper floor {time} {at(gripper)}") == "ok\n"
-    }
+fn set_up_conveyor() {
+  expect tell("fix cam floor 0 {at(1.0)}") == "ok\n"
+  for (time, belt, gripper) in [(0, 0.0, 3.0), (100000, 0.5, 3.0), (200000, 1.0, 2.5)] {
+    expect tell("move belt floor {time} {at(belt)}") == "ok\n"
+    expect tell("move gripper floor {time} {at(gripper)}") == "ok\n"
+  }
 
-    subscribe("gripper")
-    scenario()
-  })
+  subscribe("gripper")
 }
 
 test "a ride is published as a sighting is, unless it's earlier than its part's last" {
-  with_belt("10m", () => {
+  with_broker(() => {
+    set_up_conveyor()
     expect tell("see bolt cam 200000 {at(5.0)}") + ride(50000) == "ok 1\nok 2\n"
     expect ride(49999) == "error out_of_order\n"
     expect ride(50000) == "ok 3\n"
@@ -645,7 +638,8 @@ test "a ride is published as a sighting is, unless it's earlier than its part's 
 fn ask(label_and_time: Str) -> Text { send("gripper", "where {label_and_time}\n") }
 
 test "an arm finds a part where the belt has taken it, and nobody else is told" {
-  with_belt("10m", () => {
+  with_broker(() => {
+    set_up_conveyor()
     subscribe("floor")
     expect ride(50000) == "ok 1\n"
     expect receive("gripper") == "seen 1 bolt cam 50000 {at(-1.75)}\n"
@@ -661,7 +655,8 @@ test "an arm finds a part where the belt has taken it, and nobody else is told" 
 }
 
 test "a part turns with a turntable" {
-  with_belt("10m", () => {
+  with_broker(() => {
+    set_up_conveyor()
     quarter_turn = "0 0 0.707106781 0.707106781"
     _ = tell("move table floor 0 {at(0.0)}") + tell("move table floor 100000 0 0 0 {quarter_turn}")
     expect tell("ride cup table cam 0 {at(0.0)}") == "ok 1\n"
@@ -671,7 +666,8 @@ test "a part turns with a turntable" {
 }
 
 test "a question waits for its ride, even if the part is forgotten" {
-  with_belt("10m", () => {
+  with_broker(() => {
+    set_up_conveyor()
     expect ride(250000) + ask("bolt 300000") == "ok 1\nok 1\n"
     expect tell("forget bolt") + tell("move gripper floor 300000 {at(2.5)}") == "ok\nok\n"
     expect receive("gripper") == "seen 1 bolt cam 250000 {at(-1.25)}\n"
@@ -689,7 +685,8 @@ fn ride_ahead_of_belt() {
 }
 
 test "a ride that falls in a gap is unplaced, and the one before it isn't used" {
-  with_belt("10m", () => {
+  with_broker(() => {
+    set_up_conveyor()
     ride_ahead_of_belt()
     expect ask("bolt 300000") == "ok 1\n"
     expect tell("move belt floor 400000 {at(2.0)}") == "ok\n"
@@ -698,7 +695,8 @@ test "a ride that falls in a gap is unplaced, and the one before it isn't used" 
 }
 
 test "with no hold, a ride whose link is late is unplaced at once, and for good" {
-  with_belt("0s", () => {
+  with_broker(hold: "0s", () => {
+    set_up_conveyor()
     ride_ahead_of_belt()
     expect ask("bolt 300000") == "ok 1\nlost 1 bolt belt 300000 unplaced late belt floor\n"
     expect tell("move belt floor 300000 {at(1.5)}") == "ok\n"
@@ -707,7 +705,8 @@ test "with no hold, a ride whose link is late is unplaced at once, and for good"
 }
 
 test "a place outlasts the links and samples that it came from" {
-  with_belt("10m", () => {
+  with_broker(() => {
+    set_up_conveyor()
     expect ride(50000) + tell("unlink cam") == "ok 1\nok\n"
     samples = List.filled_by(4096, i => "move belt floor {200001 + i} {at(1.0)}\n")
     expect send("cell", samples.join("")) == "ok\n".repeat(4096)
@@ -719,7 +718,8 @@ test "a place outlasts the links and samples that it came from" {
 }
 
 test "a part moves into the gripper, and an earlier ride can't put it back" {
-  with_belt("10m", () => {
+  with_broker(() => {
+    set_up_conveyor()
     expect ride(50000) + tell("ride bolt gripper gripper 200000 {at(0.1)}") == "ok 1\nok 2\n"
     _ = receive("gripper")
     expect ride(150000) + receive("gripper") == "error out_of_order\n"
@@ -733,7 +733,8 @@ test "a part moves into the gripper, and an earlier ride can't put it back" {
 }
 
 test "a question needs a subscription and a part, and nothing is predicted for it" {
-  with_belt("10m", () => {
+  with_broker(() => {
+    set_up_conveyor()
     expect tell("where bolt 0") == "error not_subscribed\n"
     expect ask("bolt 0") + tell("forget bolt") == "error no_part\nerror no_part\n"
     expect ride(50000) == "ok 1\n"
@@ -745,7 +746,8 @@ test "a question needs a subscription and a part, and nothing is predicted for i
 
 test "the 4,097th part drops the one whose last ride came longest ago" {
   set_time_limit(120s)
-  with_belt("10m", () => {
+  with_broker(() => {
+    set_up_conveyor()
     numbers = List.filled_by(4096, i => i + 1) + [1, 4097]
     rides = numbers.map(number => "ride p{number} belt belt 0 {at(0.0)}\n")
     expect send("cell", rides.join("")).count("ok") == 4098
@@ -762,7 +764,7 @@ test "a ride waits for just the hold with no subscribers, and outlasts its conne
     (9s, "found 1 bolt belt 10 {at(5.0)}"),
     (11s, "lost 1 bolt belt 10 unplaced unlinked floor belt"),
   )
-  with_server(() => {
+  with_broker(hold: "10s", () => {
     expect tell("ride bolt belt floor 10 {at(5.0)}") == "ok 1\n"
     close("cell")
     wait(pause)
@@ -773,7 +775,8 @@ test "a ride waits for just the hold with no subscribers, and outlasts its conne
 }
 
 test "a question stops waiting when its ride does" {
-  with_belt("10s", () => {
+  with_broker(hold: "10s", () => {
+    set_up_conveyor()
     ride_ahead_of_belt()
     wait(5s)
     expect ask("bolt 300000") + tell("forget bolt") == "ok 1\nok\n"
@@ -783,7 +786,8 @@ test "a question stops waiting when its ride does" {
 }
 
 test "a question has one hold in all, for its ride and then for its own links" {
-  with_belt("10s", () => {
+  with_broker(hold: "10s", () => {
+    set_up_conveyor()
     ride_ahead_of_belt()
     wait(4s)
     expect ask("bolt 900000") == "ok 1\n"
@@ -797,7 +801,8 @@ test "a question has one hold in all, for its ride and then for its own links" {
 }
 
 test "a question's hold ends when nothing else is waiting" {
-  with_belt("10s", () => {
+  with_broker(hold: "10s", () => {
+    set_up_conveyor()
     _ = ride(50000) + receive("gripper")
     expect ask("bolt 200001") == "ok 1\n"
     wait(10s)
@@ -806,7 +811,8 @@ test "a question's hold ends when nothing else is waiting" {
 }
 
 test "with no hold, neither a ride nor a question waits for a sample that's right behind it" {
-  with_belt("0s", () => {
+  with_broker(hold: "0s", () => {
+    set_up_conveyor()
     _ = tell("move gripper floor 300000 {at(2.5)}") + ride(50000)
     _ = tell("ride nut belt cam 210000 {at(0.25)}\nmove belt floor 210000 {at(1.0)}")
     _ = receive("gripper")
@@ -817,7 +823,8 @@ test "with no hold, neither a ride nor a question waits for a sample that's righ
 }
 
 test "questions share a subscriber's holds with sightings, and rides use none" {
-  with_belt("10m", () => {
+  with_broker(() => {
+    set_up_conveyor()
     ride_ahead_of_belt()
     _ = send("cell", "see nut belt 300000 {at(0.0)}\n".repeat(510))
     expect ask("bolt 300000") + ask("bolt 300000") == "ok 1\nok 2\n"
@@ -834,7 +841,8 @@ test "questions share a subscriber's holds with sightings, and rides use none" {
 }
 
 test "a shutdown answers a question with what its ride lacks by then" {
-  with_belt("10m", () => {
+  with_broker(() => {
+    set_up_conveyor()
     ride_ahead_of_belt()
     expect ask("bolt 300000") + tell("unlink cam") == "ok 1\nok\n"
     send_sigterm()
@@ -844,7 +852,8 @@ test "a shutdown answers a question with what its ride lacks by then" {
 }
 
 test "a subscriber gets none of the questions of the one whose place it took" {
-  with_belt("10m", () => {
+  with_broker(() => {
+    set_up_conveyor()
     ride_ahead_of_belt()
     expect ask("bolt 300000") == "ok 1\n"
     close("gripper")
@@ -857,7 +866,7 @@ test "a subscriber gets none of the questions of the one whose place it took" {
 
 test "a subscriber that's cut off as it asks gets an answer for just the questions with an ok" {
   set_time_limit(120s)
-  with_server(() => {
+  with_broker(hold: "10s", () => {
     _ = tell("ride bolt arm arm 0 {at(0.0)}")
     subscribe("arm")
 
@@ -875,7 +884,7 @@ test "a subscriber that's cut off as it asks gets an answer for just the questio
 
 test "no line of a subscriber's is run once it's cut off, even one that had already arrived" {
   set_time_limit(120s)
-  with_server(() => {
+  with_broker(hold: "10s", () => {
     subscribe("arm")
 
     // It reads nothing, so the broker stalls in sending with some of these lines still to run.
@@ -893,7 +902,8 @@ test "no line of a subscriber's is run once it's cut off, even one that had alre
 }
 
 test "when two arms ask as the belt reports and the part is replaced, each gets its one answer" {
-  with_belt("10m", () => {
+  with_broker(() => {
+    set_up_conveyor()
     ride_ahead_of_belt()
     subscribe("floor")
     lines = [
@@ -916,7 +926,8 @@ test "when two arms ask as the belt reports and the part is replaced, each gets 
 }
 
 test "an unplaced ride names what it lacked when its hold ended" {
-  with_belt("10s", () => {
+  with_broker(hold: "10s", () => {
+    set_up_conveyor()
     ride_ahead_of_belt()
     expect tell("unlink cam") == "ok\n"
     wait(10s)
@@ -931,12 +942,9 @@ fn tell_all(lines: [Text]) {
 }
 
 // A belt and an arm that each have a sample at 0. The floor has a subscriber.
-fn with_belt_and_arm(scenario: fn()) {
-  with_long_hold(() => {
-    subscribe("floor")
-    tell_all(["move belt floor 0 {at(0.0)}", "move arm floor 0 {at(0.0)}"])
-    scenario()
-  })
+fn set_up_belt_and_arm() {
+  subscribe("floor")
+  tell_all(["move belt floor 0 {at(0.0)}", "move arm floor 0 {at(0.0)}"])
 }
 
 // Publishes a sighting at its frame's origin, and returns what the floor's subscriber then gets.
@@ -946,7 +954,8 @@ fn sight(label_frame_and_time: Str) -> Text {
 }
 
 test "a slow belt has a longer gap of its own, and the arm keeps --max-gap" {
-  with_belt_and_arm(() => {
+  with_broker(() => {
+    set_up_belt_and_arm()
     expect tell("maxgap belt 200000") == "ok\n"
     tell_all(["move belt floor 200000 {at(1.0)}", "move arm floor 200000 {at(1.0)}"])
     expect sight("a belt 50000") == "seen 1 a belt 50000 {at(0.25)}\n"
@@ -957,7 +966,8 @@ test "a slow belt has a longer gap of its own, and the arm keeps --max-gap" {
 }
 
 test "a fast arm has a shorter gap of its own" {
-  with_belt_and_arm(() => {
+  with_broker(() => {
+    set_up_belt_and_arm()
     expect tell("maxgap arm 10000") == "ok\n"
     tell_all(["move arm floor 10000 {at(1.0)}", "move arm floor 20001 {at(2.0)}"])
     expect sight("a arm 5000") == "seen 1 a arm 5000 {at(0.5)}\n"
@@ -967,7 +977,8 @@ test "a fast arm has a shorter gap of its own" {
 }
 
 test "a link's own longest gap serves rides and questions" {
-  with_belt_and_arm(() => {
+  with_broker(() => {
+    set_up_belt_and_arm()
     tell_all([
       "maxgap belt 200000",
       "move belt floor 200000 {at(1.0)}",
@@ -981,7 +992,8 @@ test "a link's own longest gap serves rides and questions" {
 }
 
 test "a link's longest gap may be zero, or as large as a time" {
-  with_belt_and_arm(() => {
+  with_broker(() => {
+    set_up_belt_and_arm()
     tell_all(["maxgap arm 0", "move arm floor 2 {at(1.0)}"])
     expect sight("a arm 1") == "missing 1 a arm 1 gap arm floor\n"
     tell_all(["maxgap belt 9223372036854775807", "move belt floor 9223372036854775807 {at(1.0)}"])
@@ -990,7 +1002,8 @@ test "a link's longest gap may be zero, or as large as a time" {
 }
 
 test "a link's latest maxgap outlasts its connection, but not an unlink" {
-  with_belt_and_arm(() => {
+  with_broker(() => {
+    set_up_belt_and_arm()
     tell_all(["maxgap belt 5", "maxgap belt 200000"])
     close("cell")
     wait(1s)
@@ -1002,7 +1015,8 @@ test "a link's latest maxgap outlasts its connection, but not an unlink" {
 }
 
 test "a maxgap needs a moving link and a span, and one that's refused isn't kept for later" {
-  with_belt_and_arm(() => {
+  with_broker(() => {
+    set_up_belt_and_arm()
     for child in ["floor", "table"] { expect tell("maxgap {child} 200000") == "error no_link\n" }
 
     tell_all(["move table floor 0 {at(0.0)}", "move table floor 200000 {at(1.0)}"])
@@ -1016,7 +1030,8 @@ test "a maxgap needs a moving link and a span, and one that's refused isn't kept
 }
 
 test "a shorter maxgap ends the waits that it leaves in a gap, and no others" {
-  with_belt_and_arm(() => {
+  with_broker(() => {
+    set_up_belt_and_arm()
     subscribe("arm")
     tell_all([
       "move arm floor 20000 {at(1.0)}",
@@ -1044,7 +1059,8 @@ test "a shorter maxgap ends the waits that it leaves in a gap, and no others" {
 }
 
 test "a maxgap applies to earlier samples, but not to a ride that's placed or unplaced" {
-  with_belt_and_arm(() => {
+  with_broker(() => {
+    set_up_belt_and_arm()
     tell_all(["move belt floor 200000 {at(1.0)}", "ride nut belt floor 100000 {at(1.0)}"])
     tell_all(["maxgap belt 200000", "ride bolt belt floor 100000 {at(1.0)}"])
     _ = receive("floor")
@@ -1061,7 +1077,8 @@ test "a maxgap applies to earlier samples, but not to a ride that's placed or un
 test "a sample ends a hold for another link just if it leaves a gap by its own link's span" {
   (span, time, answer) =
     each((10000, 10001, "missing 1 part belt 5000 gap arm floor\n"), (200000, 200000, ""))
-  with_belt_and_arm(() => {
+  with_broker(() => {
+    set_up_belt_and_arm()
     subscribe("arm")
     tell_all(["maxgap arm {span}", "see part belt 5000 {at(0.0)}"])
     tell_all(["move arm floor {time} {at(0.0)}"])
@@ -1072,7 +1089,8 @@ test "a sample ends a hold for another link just if it leaves a gap by its own l
 const far_future = 9_000_000_000_000_000_000
 
 test "after a far-future fix, sightings get the old calibration until the link is unlinked" {
-  with_belt_and_arm(() => {
+  with_broker(() => {
+    set_up_belt_and_arm()
     tell_all(["fix cam floor 0 {at(0.0)}", "fix cam floor {far_future} {at(1.0)}"])
     real_fix = "fix cam floor 10000 {at(1.0)}"
     expect tell(real_fix) == "error out_of_order\n"
@@ -1083,7 +1101,8 @@ test "after a far-future fix, sightings get the old calibration until the link i
 }
 
 test "after a far-future move within its maxgap, a belt stands still until it's unlinked" {
-  with_belt_and_arm(() => {
+  with_broker(() => {
+    set_up_belt_and_arm()
     tell_all(["maxgap belt {far_future}", "move belt floor {far_future} {at(1.0)}"])
     real_move = "move belt floor 20000 {at(1.0)}"
     expect tell(real_move) == "error out_of_order\n"
@@ -1095,7 +1114,8 @@ test "after a far-future move within its maxgap, a belt stands still until it's 
 
 test "after a far-future first sample, sightings are too old until the link is unlinked" {
   command = each("move", "fix")
-  with_belt_and_arm(() => {
+  with_broker(() => {
+    set_up_belt_and_arm()
     tell_all(["{command} cam floor {far_future} {at(0.0)}"])
     real_sample = "{command} cam floor 20000 {at(1.0)}"
     expect tell(real_sample) == "error out_of_order\n"
@@ -1106,7 +1126,8 @@ test "after a far-future first sample, sightings are too old until the link is u
 }
 
 test "a far-future ride blocks its label until that's forgotten" {
-  with_belt_and_arm(() => {
+  with_broker(() => {
+    set_up_belt_and_arm()
     tell_all(["ride bolt belt floor {far_future} {at(0.0)}"])
     _ = receive("floor")
     real_ride = "ride bolt belt floor 0 {at(1.0)}"
@@ -1119,7 +1140,7 @@ test "a far-future ride blocks its label until that's forgotten" {
 }
 
 test "after its carrier's zero changes, a part is found in the wrong place until its next ride" {
-  with_long_hold(() => {
+  with_broker(() => {
     subscribe("floor")
     tell_all([
       "move belt floor 0 {at(100.0)}",
@@ -1135,7 +1156,8 @@ test "after its carrier's zero changes, a part is found in the wrong place until
 }
 
 test "when a maxgap, a sample and two sightings come at once, each sighting gets one notice" {
-  with_belt_and_arm(() => {
+  with_broker(() => {
+    set_up_belt_and_arm()
     subscribe("arm")
     lines = [
       ("setup", "maxgap arm 10000"),
@@ -1158,7 +1180,7 @@ test "while a chain reports from its tip down, notices name the same link at the
     ("f0", "wave", "missing 1 p f3 5000 late f2 f1\nbye bad_command\n"),
     ("cell", "move f1 f0 200000 {at(1.0)}", "ok\nmissing 1 p f3 5000 gap f1 f0\n"),
   )
-  with_long_hold(() => {
+  with_broker(() => {
     subscribe("f0")
     tell_all(List.filled_by(3, i => "move f{i + 1} f{i} 0 {at(1.0)}"))
     tell_all(["see p f3 5000 {at(0.0)}", "move f3 f2 10000 {at(1.0)}"])
