@@ -1,5 +1,5 @@
 #!/usr/bin/env python3
-"""Runs the built broker on real sockets: bad options, a cell, bursts, a half-close, every limit."""
+"""Runs the built broker on real sockets: bad starts, a cell, bursts, a half-close, every limit."""
 import math
 import os
 import signal
@@ -11,11 +11,20 @@ from itertools import product
 from harness import PORT, UNTURNED, Client, broker, pool
 
 
-def bad_options():
-    for value in ["-1s", "soon"]:
-        command = [os.environ["PROGRAM"], "--listen", f"127.0.0.1:{PORT}", "--max-gap", value]
-        ended = subprocess.run(command, capture_output=True, timeout=10)
-        assert ended.returncode == 2 and b"--max-gap has to be a length" in ended.stderr, ended
+def failing_to_start():
+    """A bad option exits with 2, and a port that's taken with 1."""
+    listen = ["--listen", f"127.0.0.1:{PORT}"]
+
+    def run(options):
+        return subprocess.run([os.environ["PROGRAM"], *options], capture_output=True, timeout=10)
+
+    assert run([]).returncode == 2
+    for option, value in product(["--hold", "--max-gap"], ["-1s", "soon"]):
+        ended = run([*listen, option, value])
+        assert ended.returncode == 2, ended
+        assert f"{option} has to be a length".encode() in ended.stderr, ended
+    with broker("a port that's taken", hold="10m"):
+        assert run(listen).returncode == 1
 
 
 def working_cell():
@@ -192,7 +201,7 @@ def every_limit_on_parts(by_maxgap):
             assert arm.read(512) == expected
 
 
-bad_options()
+failing_to_start()
 working_cell()
 burst()
 for shape in product([8, 16, 32, 64, 128], [1, 3], ["arm", "belt"]):

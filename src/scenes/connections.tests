@@ -4,6 +4,14 @@ import ../main { at, flood, receive, say, send, subscribe, tell, with_broker }
 
 with scenarios
 
+test "a line may have 1,024 bytes or end in a carriage return, but may not be empty" {
+  with_broker(() => {
+    expect say("cell", "unlink arm".pad_end(1024)) == "error no_link\n"
+    expect say("cell", "unlink arm\r") == "error no_link\n"
+    expect say("cell", "") == "bye bad_command\n"
+  })
+}
+
 test "a subscriber that's partway through a line is still sent its answers" {
   with_broker(hold: "10s", () => {
     expect send("arm", "subscribe arm\nunli") == "ok\n"

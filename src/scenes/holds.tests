@@ -60,6 +60,34 @@ test "while a chain reports from its tip down, notices name the same link at the
   })
 }
 
+test "a wait crosses to the subscriber's side once the sighting's side has caught up" {
+  (name, line, answer) = each(
+    ("arm", "wave", "missing 1 p belt 5000 late arm floor\nbye bad_command\n"),
+    ("cell", "move arm floor 10000 {at(4)}", "ok\nseen 1 p belt 5000 {at(-1.5)}\n"),
+  )
+  with_broker(() => {
+    subscribe("arm")
+    tell("cell", ["move belt floor 0 {at(0)}", "move arm floor 0 {at(0)}"])
+    tell("cell", ["see p belt 5000 {at(0)}", "move belt floor 10000 {at(1)}"])
+    expect receive("arm") == ""
+    expect say(name, line) + receive("arm") == answer
+  })
+}
+
+test "a wait follows both of its trees to their new roots" {
+  (name, line, answer) = each(
+    ("hand", "wave", "missing 1 p cam 5 unlinked mast floor\nbye bad_command\n"),
+    ("cell", "fix mast floor 0 {at(4)}", "ok\nseen 1 p cam 5 {at(2)}\n"),
+  )
+  with_broker(() => {
+    subscribe("hand")
+    tell("cell", ["see p cam 5 {at(0)}", "fix cam mast 0 {at(1)}"])
+    tell("cell", ["fix hand arm 0 {at(1)}", "fix arm floor 0 {at(2)}"])
+    expect receive("hand") == ""
+    expect say(name, line) + receive("hand") == answer
+  })
+}
+
 test "by default, each sighting is held for 250 ms" {
   with_broker(hold: none, () => {
     subscribe("arm")

@@ -23,6 +23,24 @@ test "a link can't change between moving and fixed" {
   })
 }
 
+test "a link with several faults is refused for its parent, then its kind, then its time" {
+  with_broker(() => {
+    tell("cell", ["move arm floor 10 {at(0)}"])
+    expect say("cell", "fix arm arm 5 {at(0)}") == "error has_parent floor\n"
+    expect say("cell", "fix arm floor 5 {at(0)}") == "error is_moving\n"
+    expect say("cell", "move arm floor 5 {at(0)}") == "error out_of_order\n"
+  })
+}
+
+test "a full tree refuses a new link until one is unlinked, but names a loop first" {
+  with_broker(() => {
+    tell("cell", List.filled_by(256, i => "fix f{i + 1} f{i} 0 {at(1)}"))
+    expect say("cell", "fix cam f0 0 {at(0)}") == "error too_many_links\n"
+    expect say("cell", "fix f0 f256 0 {at(0)}") == "error forms_loop\n"
+    tell("cell", ["unlink f256", "fix cam f0 0 {at(0)}"])
+  })
+}
+
 test "when three devices each add a side of a loop at once, just one is refused" {
   with_broker(hold: "10s", () => {
     replies = simulate(

@@ -108,6 +108,21 @@ test "a ride that falls in a gap is unplaced, and the one before it isn't used" 
   })
 }
 
+test "an unplaced ride still refuses an earlier one" {
+  with_broker(() => {
+    subscribe("floor")
+    tell("cell", ["move belt floor 100 {at(0)}", "ride bolt belt floor 50 {at(1)}"])
+    expect receive("floor") == "seen 1 bolt floor 50 {at(1)}\n"
+    expect say("floor", "where bolt 100")
+      == "ok 1\nlost 1 bolt belt 100 unplaced too_old belt floor\n"
+
+    expect say("cell", "ride bolt belt floor 49 {at(1)}") == "error out_of_order\n"
+    expect say("cell", "ride bolt belt floor 100 {at(1)}") == "ok 2\n"
+    expect receive("floor") == "seen 2 bolt floor 100 {at(1)}\n"
+    expect say("floor", "where bolt 100") == "ok 2\nfound 2 bolt belt 100 {at(1)}\n"
+  })
+}
+
 test "an unplaced ride names what it lacked when its hold ended" {
   with_broker(hold: "10s", () => {
     set_up_conveyor()

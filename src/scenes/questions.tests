@@ -52,6 +52,18 @@ test "a question waits for its ride, even if the part is forgotten" {
   })
 }
 
+test "a question waits for its ride, though its own path has a gap" {
+  with_broker(() => {
+    subscribe("arm")
+    tell("cell", ["move arm floor 0 {at(0)}", "move arm floor 200000 {at(0)}"])
+    tell("cell", ["move belt floor 0 {at(0)}", "ride bolt belt floor 5000 {at(1)}"])
+    expect receive("arm") == "missing 1 bolt floor 5000 gap arm floor\n"
+    expect say("arm", "where bolt 5000") + receive("arm") == "ok 1\n"
+    tell("cell", ["move belt floor 10000 {at(1)}"])
+    expect receive("arm") == "lost 1 bolt belt 5000 gap arm floor\n"
+  })
+}
+
 test "a question stops waiting when its ride does" {
   with_broker(hold: "10s", () => {
     set_up_conveyor()
