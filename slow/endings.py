@@ -9,9 +9,8 @@ import time
 from concurrent.futures import ThreadPoolExecutor
 
 sys.path.append(str(pathlib.Path(__file__).parent.parent / "test"))
-from harness import UNTURNED, Client, broker
+from harness import SIGHTING, Client, broker
 
-SIGHTING = f"p floor 5 0.123456789 0.123456789 0.123456789 {UNTURNED}"
 SLOWEST = 100  # lines a second, which is about 7 KB
 
 

@@ -4,9 +4,8 @@ import time
 from concurrent.futures import ThreadPoolExecutor
 from itertools import product
 
-from harness import UNTURNED, Client, broker
+from harness import SIGHTING, UNTURNED, Client, broker
 
-SIGHTING = f"p floor 5 0.123456789 0.123456789 0.123456789 {UNTURNED}"
 LOST = "lost 1 bolt belt 5 unlinked belt floor\n"
 FIX = f"fix cam floor 0 0 0 0 {UNTURNED}\n".encode()
 FLOOD = FIX * 1_000_000  # more than the sockets hold

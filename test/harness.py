@@ -8,7 +8,18 @@ from contextlib import contextmanager
 
 PORT = int(os.environ["PORT"])
 UNTURNED = "0 0 0 1"
+SIGHTING = f"p floor 5 0.123456789 0.123456789 0.123456789 {UNTURNED}"
 pool = ThreadPoolExecutor(max_workers=8)
+
+
+def chain_frame(i, size=0):
+    """The name of a chain's frame, padded to `size` bytes. Its base is f0."""
+    return f"f{i}".rjust(size, "f")
+
+
+def move(i, now, size=0):
+    """A sample of a chain's link, which puts frame i one unit along from the frame before it."""
+    return f"move {chain_frame(i, size)} {chain_frame(i - 1, size)} {now} 1 0 0 {UNTURNED}"
 
 
 @contextmanager

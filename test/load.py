@@ -8,7 +8,10 @@ import subprocess
 import time
 from itertools import product
 
-from harness import PORT, UNTURNED, Client, broker, pool
+from harness import PORT, UNTURNED, Client, broker, chain_frame, move, pool
+
+LONGEST_NAME = 64
+FRAMES = [chain_frame(i, LONGEST_NAME) for i in range(257)]
 
 
 def failing_to_start():
@@ -130,36 +133,37 @@ def half_close():
         ]
 
 
+def fill_the_longest_chain():
+    """Returns a robot whose links each have 4,096 samples. All but the first reach 9000."""
+    robot = Client()
+    for i in range(1, 257):
+        robot.tell([move(i, 2 * n, LONGEST_NAME) for n in range(4096)])
+    robot.tell([move(i, 9000, LONGEST_NAME) for i in range(2, 257)])
+    return robot
+
+
 def every_limit():
     """One sample releases the most sightings, for the most subscribers, along the longest path."""
-    frames = [str(i).rjust(64, "f") for i in range(257)]
-
-    def move(i, now):
-        return f"move {frames[i + 1]} {frames[i]} {now} 1 0 0 0 0 0 1"
-
     with broker("every limit", hold="10m"):
-        robot = Client()
-        for i in range(256):
-            robot.tell([move(i, 2 * n) for n in range(4096)])
-        robot.tell([move(i, 9000) for i in range(1, 256)])
-        subscribers = [Client(frames[0]) for _ in range(32)]
-        robot.tell([f"see part {frames[256]} 8999 0 0 0 {UNTURNED}"] * 512)
+        robot = fill_the_longest_chain()
+        subscribers = [Client(FRAMES[0]) for _ in range(32)]
+        robot.tell([f"see part {FRAMES[256]} 8999 0 0 0 {UNTURNED}"] * 512)
         start = time.monotonic()
-        robot.tell([move(0, 9000)])
+        robot.tell([move(1, 9000, LONGEST_NAME)])
         print(f"the release: {time.monotonic() - start:.1f} s")
         expected = [
-            f"seen {i + 1} part {frames[256]} 8999 256 0 0 {UNTURNED}".split() for i in range(512)
+            f"seen {i + 1} part {FRAMES[256]} 8999 256 0 0 {UNTURNED}".split() for i in range(512)
         ]
         for subscriber in subscribers:
             assert subscriber.read(512) == expected
 
         # These are held for the link nearest to them, and the gap opens in the farthest.
-        robot.tell([f"see part {frames[256]} 9001 0 0 0 {UNTURNED}"] * 512)
+        robot.tell([f"see part {FRAMES[256]} 9001 0 0 0 {UNTURNED}"] * 512)
         start = time.monotonic()
-        robot.tell([move(0, 109_001)])
+        robot.tell([move(1, 109_001, LONGEST_NAME)])
         print(f"the gap: {time.monotonic() - start:.1f} s")
         expected = [
-            f"missing {i + 513} part {frames[256]} 9001 gap {frames[1]} {frames[0]}".split()
+            f"missing {i + 513} part {FRAMES[256]} 9001 gap {FRAMES[1]} {FRAMES[0]}".split()
             for i in range(512)
         ]
         for subscriber in subscribers:
@@ -168,34 +172,27 @@ def every_limit():
 
 def every_limit_on_parts(by_maxgap):
     """One line settles the most rides and answers the most questions, all on the longest path."""
-    frames = [str(i).rjust(64, "f") for i in range(257)]
-    labels = [str(i).rjust(64, "p") for i in range(4097)]
-
-    def move(i, now):
-        return f"move {frames[i + 1]} {frames[i]} {now} 1 0 0 0 0 0 1"
+    labels = [str(i).rjust(LONGEST_NAME, "p") for i in range(4097)]
 
     if by_maxgap:
-        release = f"maxgap {frames[2]} 809"  # Its last two samples are 810 µs apart.
-        kind, ending = "lost", f"unplaced gap {frames[2]} {frames[1]}"
+        release = f"maxgap {FRAMES[2]} 809"  # Its last two samples are 810 µs apart.
+        kind, ending = "lost", f"unplaced gap {FRAMES[2]} {FRAMES[1]}"
     else:
-        release = move(0, 9000)
+        release = move(1, 9000, LONGEST_NAME)
         kind, ending = "found", f"7 0 0 {UNTURNED}"
 
     with broker("every limit on parts", hold="10m"):
-        robot = Client()
-        for i in range(256):
-            robot.tell([move(i, 2 * n) for n in range(4096)])
-        robot.tell([move(i, 9000) for i in range(1, 256)])
-        robot.tell([f"ride {it} {frames[256]} {frames[0]} 8998 7 0 0 {UNTURNED}" for it in labels])
+        robot = fill_the_longest_chain()
+        robot.tell([f"ride {it} {FRAMES[256]} {FRAMES[0]} 8998 7 0 0 {UNTURNED}" for it in labels])
         assert robot.ask([f"forget {labels[0]}"]) == [["error", "no_part"]]
-        arms = [Client(frames[0]) for _ in range(32)]
+        arms = [Client(FRAMES[0]) for _ in range(32)]
         for arm in arms:
             arm.tell([f"where {label} 8999" for label in labels[1:513]])
         start = time.monotonic()
         robot.tell([release])
         print(f"the release of parts, {kind}: {time.monotonic() - start:.1f} s")
         expected = [
-            f"{kind} {i} {labels[i]} {frames[256]} 8999 {ending}".split() for i in range(1, 513)
+            f"{kind} {i} {labels[i]} {FRAMES[256]} 8999 {ending}".split() for i in range(1, 513)
         ]
         for arm in arms:
             assert arm.read(512) == expected

@@ -5,11 +5,7 @@ import socket
 import time
 from itertools import product
 
-from harness import UNTURNED, Client, broker, cpu_time, default_hold
-
-
-def move(i, now):
-    return f"move f{i} f{i - 1} {now} 1 0 0 {UNTURNED}"
+from harness import UNTURNED, Client, broker, cpu_time, default_hold, move
 
 
 def chain_of_sightings(length, order, hold):

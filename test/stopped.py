@@ -4,9 +4,7 @@ import socket
 import time
 from itertools import product
 
-from harness import UNTURNED, Client, broker, cpu_time, default_hold
-
-SIGHTING = f"p floor 5 0.123456789 0.123456789 0.123456789 {UNTURNED}"
+from harness import SIGHTING, UNTURNED, Client, broker, cpu_time, default_hold
 
 
 def burst_during_a_hold(stopped_count, hold):
