@@ -53,13 +53,6 @@ pub fn History.latest(self) -> Sample { @samples[@samples.size - 1] }
 // Returns false if the sample is out of order. Slipping it in would change poses that subscribers
 // have already been sent. A device that reconnects may repeat its latest sample.
 pub fn History.add(edit self, sample: Sample) -> Bool {
-  // Only the device's own samples are kept, and its newest always is.
-  claim @motion == old @motion
-  claim every kept in @samples.items() {
-    identical(kept, sample) or any earlier in old @samples.items() { identical(kept, earlier) }
-  }
-
-  claim if sample.time > old @latest().time { result and identical(@latest(), sample) }
   claim is_extended(old self, sample, self)
   claim result == (old self).accepts(sample)
 

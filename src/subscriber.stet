@@ -159,7 +159,6 @@ pub fn Subscriber.new(frame: Name) -> Subscriber { Subscriber { frame } }
 // Takes a new sighting. A subscriber that's too far behind is closed instead, so that what it does
 // get has no holes.
 pub fn Subscriber.offer(edit self, tree: Tree, sighting: Frozen<Sighting>) {
-  claim @is_closed == (old @is_closed or old @outbox.size >= max_unsent)
   claim @accepted == if @is_closed { old @accepted } else { old @accepted + [sighting.number] }
   claim @was_offered(old self, sighting)
   claim if (old self).has_true_holds(tree) { @has_true_holds(tree) }

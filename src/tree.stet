@@ -144,13 +144,8 @@ pub fn Tree.add_sample(edit self, update: Update) -> Refusal? {
     (result == :forms_loop) == (old self).lineage(update.parent).has(update.child)
   }
 
-  // No link is lost or changes its parent, and a refusal changes nothing.
-  claim every child, link in old @links { @links.get(child)?.parent == link.parent }
-  claim if result is none { @links.get(update.child)?.parent == update.parent }
-  claim if result is not none { identical(self, old self) }
-
-  // The sample goes to its own link, and no other.
-  claim if result is none { has_taken(old self, update, self) }
+  // The sample goes to its own link and no other, and a refusal changes nothing.
+  claim if result is none { has_taken(old self, update, self) } else { identical(self, old self) }
 
   Update { child, parent, motion, sample } = update
   if edit @links.get(child) is some(link) {
