@@ -9,7 +9,7 @@ part proofs/holds
 import tasks
 import ./convert {
   Missing, Wait, gets_a_new_root, hides_no_gap, is_gap_on_path, is_outcome, moves_up,
-  next_late_link, stays_missing, stays_waiting,
+  next_late_link, notice_survives_sample, notice_survives_max_gap,
 }
 import ./history { Sample, Time }
 import ./parts { Part, Parts, Ride }
@@ -167,8 +167,8 @@ pub fn Broker.add_sample(edit self, update: Update) -> Refusal? {
   gap_start = @tree.gap_start(update)
   if @tree.add_sample(update) is some(refusal) { return refusal }
   var change = Change { update, old_start, start: @tree.oldest_time(update.child), gap_start }
-  proof waits_stay_true(old @tree, change, @tree)
-  proof holds_stay_true(old @tree, change, @tree)
+  proof all_parts_after_sample(old @tree, change, @tree)
+  proof all_holds_after_sample(old @tree, change, @tree)
   if not any_wait(@parts, @subscribers, wait => change.affects(wait)) { return none }
 
   // These two are slow to find, and most samples need neither.
@@ -247,7 +247,7 @@ fn Change.apply_to_parts(self, before: ProofOnly<Tree>, tree: Tree, edit parts: 
   claim parts.has_true_waits(tree)
   claim parts.matches(old parts, (part, earlier) => part.follows(earlier, tree))
 
-  proof waits_stay_true(before, self, tree)
+  proof all_parts_after_sample(before, self, tree)
   parts.move_on(wait => @next_missing(tree, wait))
   parts.retry(tree, wait => @affects(wait))
 }
@@ -262,7 +262,7 @@ fn Change.apply_to_holds(self, before: ProofOnly<Tree>, tree: Tree, edit subscri
   )
   claim old subscriber.outbox.size <= subscriber.outbox.size
 
-  proof holds_stay_true(before, self, tree)
+  proof all_holds_after_sample(before, self, tree)
   subscriber.move_on(wait => @next_missing(tree, wait))
   prove every i, held in subscriber.held {
     held.request.follows((old subscriber).held[i].request, tree)

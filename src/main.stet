@@ -13,7 +13,7 @@ import ./turns { Turns }
 
 data Options is cli.Cli {
   listen: net.Address,        // where devices connect
-  hold: Duration = 250ms,     // how long a sighting may wait for a link's next sample
+  hold: Duration = 250ms,     // how long a sighting, a ride or a question may wait for a link
   max_gap: Duration = 100ms,  // how far apart a moving link's samples may be, until its `maxgap`
 }
 

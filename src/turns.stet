@@ -26,6 +26,12 @@ pub fn give_way() {
   claim never uses Hub
 
   served = Turns.add_sighting() else return
+
+  // This lets every task that's ready run, and waits for nothing more. `yield_now` would only do
+  // that once this task had run for a millisecond.
   _ = tasks.sleep(0s)
+
+  // Until the turn has been had, the other publishers have to find it due and give way too. If it
+  // were recorded first, each could publish a whole turn's sightings ahead of the subscribers.
   Turns.end_turn(served)
 }

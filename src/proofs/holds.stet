@@ -12,7 +12,13 @@ spec fn Change.describes(self, before: Tree, after: Tree) -> Bool {
 }
 
 // A wait that isn't affected still lacks what it did, and one that moves on lacks what it's told.
-proof fn wait_stays_true(before: Tree, change: Change, after: Tree, seen: Sample, wait: Wait) {
+proof fn one_wait_after_sample(
+  before: Tree,
+  change: Change,
+  after: Tree,
+  seen: Sample,
+  wait: Wait,
+) {
   require change.describes(before, after), seen.time == wait.time
   require is_outcome(before, seen, wait.from, wait.to, :missing(wait.missing))
   claim change.affects(wait) or is_outcome(after, seen, wait.from, wait.to, :missing(wait.missing))
@@ -22,7 +28,7 @@ proof fn wait_stays_true(before: Tree, change: Change, after: Tree, seen: Sample
 
   (update, from, to) = (change.update, wait.from, wait.to)
   if not change.affects(wait) {
-    stays_missing(before, update, after, seen, from, to, wait.missing)
+    notice_survives_sample(before, update, after, seen, from, to, wait.missing)
   } else if change.next_missing(after, wait) is some(next) {
     match wait.missing {
       :unlinked(a, b) => if change.root is some(root) {
@@ -35,7 +41,7 @@ proof fn wait_stays_true(before: Tree, change: Change, after: Tree, seen: Sample
 }
 
 // Once it has moved on, a hold is true of the new links, or else is about to be tried again.
-proof fn holds_stay_true(before: Tree, change: Change, after: Tree) {
+proof fn all_holds_after_sample(before: Tree, change: Change, after: Tree) {
   require change.describes(before, after)
   claim every held: Held {
     every viewer: Name {
@@ -47,12 +53,13 @@ proof fn holds_stay_true(before: Tree, change: Change, after: Tree) {
     }
   } by {
     if held.is_true(before, viewer) and not held.is_settled() {
-      wait_stays_true(before, change, after, held.request.sample(), held.wait(viewer))
+      one_wait_after_sample(before, change, after, held.request.sample(), held.wait(viewer))
     }
   }
 }
 
-proof fn waits_stay_true(before: Tree, change: Change, after: Tree) {
+// So is each waiting part.
+proof fn all_parts_after_sample(before: Tree, change: Change, after: Tree) {
   require change.describes(before, after)
   claim every part: Part {
     moved = part.moved_on(wait => change.next_missing(after, wait))
@@ -61,7 +68,13 @@ proof fn waits_stay_true(before: Tree, change: Change, after: Tree) {
     }
   } by {
     if part.is_true(before) and part.place is :waiting(missing) {
-      wait_stays_true(before, change, after, part.ride.sighting.sample, part.ride.wait(missing))
+      one_wait_after_sample(
+        before,
+        change,
+        after,
+        part.ride.sighting.sample,
+        part.ride.wait(missing),
+      )
     }
   }
 }
@@ -87,7 +100,7 @@ proof fn only_new_gaps_matter(before: Tree, child: Name, max_gap: Int, after: Tr
     if held.is_true(before, viewer)
         and not held.is_settled()
         and not may_open_gap(before, child, after, wait.time) {
-      stays_waiting(before, child, max_gap, after, seen, wait.from, wait.to, held.missing)
+      notice_survives_max_gap(before, child, max_gap, after, seen, wait.from, wait.to, held.missing)
     }
   }
 
@@ -104,7 +117,7 @@ proof fn only_new_gaps_matter(before: Tree, child: Name, max_gap: Int, after: Tr
         and missing.may_arrive()
         and not may_open_gap(before, child, after, part.time()) {
       (sighting, carrier) = (part.ride.sighting, part.ride.carrier)
-      stays_waiting(
+      notice_survives_max_gap(
         before, child, max_gap, after, sighting.sample, sighting.frame, carrier, missing,
       )
     }

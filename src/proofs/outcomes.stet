@@ -63,7 +63,7 @@ proof fn climb_alike(tree: Tree, a: [Name], b: [Name], i: Int, j: Int, steps: In
 
 // A sample leaves a notice true, unless it gives one of its two roots a parent, spoils its time on
 // a link of its path, or is one that it waits for.
-pub proof fn stays_missing(
+pub proof fn notice_survives_sample(
   before: Tree,
   update: Update,
   after: Tree,
@@ -332,7 +332,7 @@ proof fn are_unlinked(tree: Tree, seen: Sample, from: Name, to: Name) {
 
 // A link's new longest gap leaves a notice that could wait true, unless it's shorter and the link
 // then has a gap at the sighting's time.
-pub proof fn stays_waiting(
+pub proof fn notice_survives_max_gap(
   before: Tree,
   child: Name,
   max_gap: Int,
