@@ -1,7 +1,7 @@
 // Converts a pose from one frame's coordinates into another's, or says which link is missing.
 part proofs/outcomes
 
-import ./history { Lack, Sample, Time }
+import ./history { Lack, Sample, Span, Time }
 import ./pose { Pose }
 import ./tree {
   Name, Tree, Update, ends_under_none, has_new_max_gap, has_taken, is_short, is_under_along,

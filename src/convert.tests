@@ -2,7 +2,7 @@ import ./helpers { is_near, placed, sample }
 import ./tree { Update }
 
 fn tree_of(samples: [(Name, Name, Sample)]) -> Tree {
-  var tree = Tree(100ms)
+  var tree = Tree(100_000)
   for (child, parent, next) in samples {
     expect tree.add_sample(Update { child, parent, motion: :moving, sample: next }) is none
   }
@@ -38,7 +38,7 @@ test "a pose goes up to the shared frame, and down to the viewer" {
 }
 
 test "a frame needs no link to see itself" {
-  expect convert(Tree(100ms), sample(7, 1.0), "probe", "probe").is_near(placed(1.0, 0.0))
+  expect convert(Tree(100_000), sample(7, 1.0), "probe", "probe").is_near(placed(1.0, 0.0))
 }
 
 test "a link above both frames isn't needed" {

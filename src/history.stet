@@ -6,6 +6,9 @@ const max_samples = 4096
 // Microseconds, on a clock that the devices share. The broker never compares it with its own.
 pub type Time = Int where 0 <= it
 
+// A length of time on that clock. A Duration can't hold the longest.
+pub type Span = Int where 0 <= it
+
 pub data Sample { time: Time, pose: Pose }
 
 // A moving link is interpolated. A fixed one keeps each pose until its next sample, if it gets one,
@@ -14,8 +17,7 @@ pub type Motion = moving | fixed
 
 pub type History {
   pub readonly motion: Motion,
-  // how many microseconds apart two samples may be, and still be blended
-  pub readonly max_gap: Int,
+  pub readonly max_gap: Span,  // how far apart two samples may be, and still be blended
   pub readonly samples: Deque<Sample>,
   // When the latest gap ended. Searching each link for a gap would make conversions much slower.
   unbroken_since: Time = 0,
@@ -39,7 +41,7 @@ pub type Lack =
   | gap      // The two around it are too far apart.
   | late     // They end before it.
 
-pub fn History.new(motion: Motion, max_gap: Int, first: Sample) -> History {
+pub fn History.new(motion: Motion, max_gap: Span, first: Sample) -> History {
   claim result.motion == motion and result.max_gap == max_gap
   claim identical(result.samples.items(), [first])
 
@@ -78,7 +80,7 @@ pub spec fn is_extended(before: History, sample: Sample, after: History) -> Bool
 }
 
 // The new longest gap applies to the samples that are already here too.
-pub fn History.set_max_gap(edit self, max_gap: Int) {
+pub fn History.set_max_gap(edit self, max_gap: Span) {
   claim @max_gap == max_gap and @motion == old @motion and identical(@samples, old @samples)
 
   @max_gap = max_gap
@@ -86,7 +88,7 @@ pub fn History.set_max_gap(edit self, max_gap: Int) {
 }
 
 // Returns 0 if there's no gap.
-fn last_gap_end(samples: Deque<Sample>, max_gap: Int) -> Time {
+fn last_gap_end(samples: Deque<Sample>, max_gap: Span) -> Time {
   for i in reverse 1..samples.size {
     if is_gap(samples[i - 1].time, samples[i].time, max_gap) { return samples[i].time }
   }
@@ -119,7 +121,7 @@ pub fn History.is_late(self, time: Time) -> Bool {
   @motion is :moving and time > @latest().time
 }
 
-pub fn is_gap(from: Time, to: Time, max_gap: Int) -> Bool { to - from > max_gap }
+pub fn is_gap(from: Time, to: Time, max_gap: Span) -> Bool { to - from > max_gap }
 
 // The time is strictly between two neighboring samples that are more than the longest gap apart.
 pub spec fn History.has_gap_at(self, time: Time) -> Bool {

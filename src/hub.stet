@@ -11,7 +11,7 @@ import ./convert {
   Missing, Wait, gets_a_new_root, hides_no_gap, is_gap_on_path, is_outcome, moves_up,
   next_late_link, notice_survives_sample, notice_survives_max_gap,
 }
-import ./history { Sample, Time }
+import ./history { Sample, Span, Time }
 import ./parts { Part, Parts, Ride }
 import ./request { Answer, Id, Question, Request }
 import ./sighting { Sighting }
@@ -78,7 +78,9 @@ pub type Broker {
   claim every method except [ride, forget, expire] {
     @parts.matches(old @parts, (part, earlier) => part.follows(earlier, @tree))
   }
-  claim every method { @hold == old @hold and @tree.max_gap == old @tree.max_gap }
+  claim every method {
+    @hold == old @hold and @tree.default_max_gap == old @tree.default_max_gap
+  }
   // An answer stays in the outbox until it's taken for sending, or its subscriber leaves.
   claim every method except [take_answers, unsubscribe] {
     every id, earlier in old @subscribers { earlier.outbox.size <= @outbox_of(id).size }
@@ -140,10 +142,12 @@ pub proof fn holds_nothing_in_a_gap(broker: Broker, id: SubscriberId, child: Nam
   }
 }
 
-pub fn new(hold: Duration, max_gap: Duration) -> Broker {
-  claim result.hold == hold and result.tree.max_gap == max_gap
+// Takes the lengths of time that --hold and --max-gap gave.
+pub fn new(hold: Duration, gap_option: Duration) -> Broker {
+  require gap_option >= 0s
+  claim result.hold == hold and result.tree.default_max_gap == gap_option.micros()
 
-  Broker { hold, tree: Tree(max_gap) }
+  Broker { hold, tree: Tree(gap_option.micros()) }
 }
 
 // This is woken when the subscriber has something to be sent.
@@ -272,7 +276,7 @@ fn Change.apply_to_holds(self, before: ProofOnly<Tree>, tree: Tree, edit subscri
 }
 
 // Gives a moving link its own longest gap, and releases whatever is now in a gap of it.
-pub fn Broker.set_max_gap(edit self, child: Name, max_gap: Int) -> Refusal? {
+pub fn Broker.set_max_gap(edit self, child: Name, max_gap: Span) -> Refusal? {
   claim result == (old @tree).max_gap_refusal(child)
   claim if result is none {
     has_new_max_gap(old @tree, child, max_gap, @tree)

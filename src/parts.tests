@@ -8,7 +8,7 @@ fn Tree.move_belt(edit self, time: Time, x: F64) {
 
 // A bolt that's seen at 5 m along the floor, at time 10, when the belt's only sample is at 0.
 fn waiting_bolt() -> (Parts, Tree) {
-  var parts = Parts(), tree = Tree(100ms)
+  var parts = Parts(), tree = Tree(100_000)
   tree.move_belt(0, 0.0)
   sighting = Sighting {
     number: 1,
@@ -30,7 +30,7 @@ test "a ride is placed by the sample that it waits for, and stays so" {
   parts.retry(tree, _ => true)
   expect parts.next_deadline() is none
 
-  parts.retry(Tree(100ms), _ => true)
+  parts.retry(Tree(100_000), _ => true)
   parts.expire(Clock.monotonic() + 1h)
   expect parts.by_label["bolt"].place == :placed(placed(4.0, 0.0))
 }

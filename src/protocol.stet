@@ -1,6 +1,6 @@
 // The lines that clients send, and the lines that they're sent.
 import ./convert { Missing, Outcome }
-import ./history { Motion, Sample, Time }
+import ./history { Motion, Sample, Span, Time }
 import ./pose { Pose }
 import ./request { Answer, Question }
 import ./sighting { Sighting }
@@ -10,7 +10,7 @@ const decimal_places = 9
 
 pub type Command =
   | update(Update)
-  | set_max_gap(child: Name, max_gap: Int)
+  | set_max_gap(child: Name, max_gap: Span)
   | unlink(child: Name)
   | see(label: Name, frame: Name, sample: Sample)
   | ride(label: Name, carrier: Name, frame: Name, sample: Sample)
@@ -27,8 +27,7 @@ pub fn parse_command(line: [u8]) -> Command {
   match words {
     ["move", ..] => :update(parse_update(:moving, words[1..]))
     ["fix", ..] => :update(parse_update(:fixed, words[1..]))
-    ["maxgap", child, span] =>
-      :set_max_gap(parse_name(child), parse_time(span) else fail Malformed.bad_time)
+    ["maxgap", child, span] => :set_max_gap(parse_name(child), parse_span(span))
     ["unlink", child] => :unlink(parse_name(child))
     ["see", label, frame, _, ..] =>
       :see(parse_name(label), parse_name(frame), parse_sample(words[3], words[4..]))
@@ -39,7 +38,7 @@ pub fn parse_command(line: [u8]) -> Command {
       parse_sample(words[4], words[5..]),
     )
     ["forget", label] => :forget(parse_name(label))
-    ["where", label, time] => :ask(parse_name(label), parse_time(time) else fail Malformed.bad_time)
+    ["where", label, time] => :ask(parse_name(label), parse_time(time))
     ["subscribe", frame] => :subscribe(parse_name(frame))
     else => fail Malformed.bad_command
   }
@@ -58,13 +57,15 @@ fn parse_update(motion: Motion, words: [Str]) -> Update {
 fn parse_name(word: Str) -> Name { Name.of(word) else fail Malformed.bad_name }
 
 fn parse_sample(time: Str, numbers: [Str]) -> Sample {
-  Sample {
-    time: parse_time(time) else fail Malformed.bad_time,
-    pose: parse_pose(numbers) else fail Malformed.bad_pose,
-  }
+  Sample { time: parse_time(time), pose: parse_pose(numbers) else fail Malformed.bad_pose }
 }
 
-fn parse_time(word: Str) -> Time? { Time.of(try word.parse_digits(10)) }
+fn parse_time(word: Str) -> Time { parse_micros(word) else fail Malformed.bad_time }
+
+// The protocol has no reason of its own for a bad span.
+fn parse_span(word: Str) -> Span { parse_micros(word) else fail Malformed.bad_time }
+
+fn parse_micros(word: Str) -> Int? { Int.of(try word.parse_digits(10)) }
 
 fn parse_pose(words: [Str]) -> Pose? {
   var numbers = List<F64>()

@@ -1,7 +1,7 @@
 // The cell's coordinate frames, and the links that join them into trees.
 part proofs/loops
 
-import ./history { History, Motion, Sample, Time, is_extended, is_gap }
+import ./history { History, Motion, Sample, Span, Time, is_extended, is_gap }
 
 const max_name_size = 64
 const max_links = 256
@@ -17,7 +17,7 @@ pub type Link { pub readonly parent: Name, pub readonly history: History }
 // A link is kept under its child's name, so a frame can't have two parents. Any name is a frame,
 // and one that has no link is the root of its tree.
 pub type Tree {
-  pub readonly max_gap: Duration,  // the longest gap that a new link starts with
+  pub readonly default_max_gap: Span,  // the longest gap that a new link starts with
   pub readonly links: Map<Name, Link> = Map(),
   heights: ProofOnly<Heights> = proof_only(Heights {}),
 }
@@ -35,7 +35,7 @@ pub type Refusal =
   | too_many_links
   | no_link
 
-pub fn Tree.new(max_gap: Duration) -> Tree { Tree { max_gap } }
+pub fn Tree.new(default_max_gap: Span) -> Tree { Tree { default_max_gap } }
 
 // Each frame but the last is a child of the next one.
 pub spec fn Tree.is_chain(self, frames: [Name]) -> Bool {
@@ -160,7 +160,7 @@ pub fn Tree.add_sample(edit self, update: Update) -> Refusal? {
 
   // Lifting the parent and all above it makes room for the child below.
   @heights = proof_only(@heights.lifted(lineage, @heights.of(child) + 1))
-  @links[child] = Link { parent, history: History(motion, @max_gap.micros(), sample) }
+  @links[child] = Link { parent, history: History(motion, @default_max_gap, sample) }
   none
 }
 
@@ -185,18 +185,18 @@ pub spec fn has_taken(before: Tree, update: Update, after: Tree) -> Bool {
       earlier.parent == link.parent and is_extended(earlier.history, update.sample, link.history)
     } else {
       identical(link.history.samples.items(), [update.sample])
-        and link.history.max_gap == before.max_gap.micros()
+        and link.history.max_gap == before.default_max_gap
     }
 }
 
 pub spec fn differs_only_at(before: Tree, after: Tree, child: Name) -> Bool {
-  after.max_gap == before.max_gap and every other: Name {
+  after.default_max_gap == before.default_max_gap and every other: Name {
     other == child or identical(after.links.get(other), before.links.get(other))
   }
 }
 
-// Gives the child's moving link its own longest gap, in microseconds.
-pub fn Tree.set_max_gap(edit self, child: Name, max_gap: Int) -> Refusal? {
+// Gives the child's moving link its own longest gap.
+pub fn Tree.set_max_gap(edit self, child: Name, max_gap: Span) -> Refusal? {
   claim result == (old self).max_gap_refusal(child)
   claim if result is none {
     has_new_max_gap(old self, child, max_gap, self)
@@ -219,7 +219,7 @@ pub spec fn Tree.max_gap_refusal(self, child: Name) -> Refusal? {
 }
 
 // The child's link has that longest gap, and nothing else has changed.
-pub spec fn has_new_max_gap(before: Tree, child: Name, max_gap: Int, after: Tree) -> Bool {
+pub spec fn has_new_max_gap(before: Tree, child: Name, max_gap: Span, after: Tree) -> Bool {
   (some(earlier), some(link)) = (before.links.get(child), after.links.get(child)) else return false
   differs_only_at(before, after, child)
     and link.history.max_gap == max_gap

@@ -5,7 +5,7 @@ fn Tree.link(edit self, child: Name, parent: Name) -> Refusal? {
 }
 
 test "a frame keeps its first parent" {
-  var tree = Tree(100ms)
+  var tree = Tree(100_000)
   expect tree.link("arm", "floor") is none
   expect tree.link("arm", "floor") is none
   expect tree.link("arm", "wall") == :has_parent("floor")
@@ -13,7 +13,7 @@ test "a frame keeps its first parent" {
 }
 
 test "a link that would close a loop of any length is refused" {
-  var tree = Tree(100ms)
+  var tree = Tree(100_000)
   expect tree.link("hand", "arm") is none
   expect tree.link("arm", "floor") is none
   expect tree.link("floor", each("floor", "arm", "hand")) == :forms_loop
@@ -21,7 +21,7 @@ test "a link that would close a loop of any length is refused" {
 }
 
 test "a full tree refuses only new links" {
-  var tree = Tree(100ms)
+  var tree = Tree(100_000)
   for i in 0..256 { expect tree.link("joint{i + 1}", "joint{i}") is none }
 
   expect tree.link("camera", "joint0") == :too_many_links
@@ -29,7 +29,7 @@ test "a full tree refuses only new links" {
 }
 
 test "an unlinked frame keeps its children, and may take any parent outside them" {
-  var tree = Tree(100ms)
+  var tree = Tree(100_000)
   expect tree.link("hand", "arm") is none
   expect tree.link("arm", "floor") is none
   expect tree.unlink("arm")
@@ -40,7 +40,7 @@ test "an unlinked frame keeps its children, and may take any parent outside them
 }
 
 test "a link has its own longest gap until it's unlinked" {
-  var tree = Tree(100ms)
+  var tree = Tree(100_000)
   expect tree.link("belt", "floor") is none
   expect tree.set_max_gap("belt", 7) is none
   expect tree.link("arm", "floor") is none

@@ -85,7 +85,7 @@ spec fn may_open_gap(before: Tree, child: Name, after: Tree, time: Time) -> Bool
   link.history.max_gap < earlier.history.max_gap and link.history.lack_at(time) == :gap
 }
 
-proof fn only_new_gaps_matter(before: Tree, child: Name, max_gap: Int, after: Tree) {
+proof fn only_new_gaps_matter(before: Tree, child: Name, max_gap: Span, after: Tree) {
   require has_new_max_gap(before, child, max_gap, after)
   claim every held: Held {
     every viewer: Name {

@@ -335,7 +335,7 @@ proof fn are_unlinked(tree: Tree, seen: Sample, from: Name, to: Name) {
 pub proof fn notice_survives_max_gap(
   before: Tree,
   child: Name,
-  max_gap: Int,
+  max_gap: Span,
   after: Tree,
   seen: Sample,
   from: Name,
