@@ -13,10 +13,11 @@ import ./convert {
 }
 import ./history { Sample, Span, Time }
 import ./parts { Part, Parts, Ride }
+import ./reply { Refusal, Reply }
 import ./request { Answer, Id, Question, Request }
 import ./sighting { Sighting }
 import ./subscriber { Batch, Held, Subscriber, answer_count, counts_once, held_count, only_adds }
-import ./tree { Name, Refusal, Tree, Update, differs_only_at, has_new_max_gap, has_taken }
+import ./tree { Name, Tree, Update, differs_only_at, has_new_max_gap, has_taken }
 
 // One sample may release all that's held while all clients wait. That work grows with this limit
 // and those on holds, parts and links, so run test/load.py before raising any of them.
@@ -300,12 +301,11 @@ pub fn Broker.set_max_gap(edit self, child: Name, max_gap: Span) -> Refusal? {
   none
 }
 
-// Returns false if the frame has no link.
-pub fn Broker.unlink(edit self, child: Name) -> Bool {
-  claim result == (old @tree).links.has(child) and not @tree.links.has(child)
-  claim differs_only_at(old @tree, @tree, child)
+pub fn Broker.unlink(edit self, child: Name) -> Refusal? {
+  claim if (old @tree).links.has(child) { result is none } else { result == :no_link }
+  claim not @tree.links.has(child) and differs_only_at(old @tree, @tree, child)
 
-  if not @tree.unlink(child) { return false }
+  if @tree.unlink(child) is some(refusal) { return refusal }
 
   // Whatever waits may now be missing another link than it was, and its notice must say so.
   @parts.retry(@tree, _ => true)
@@ -314,7 +314,7 @@ pub fn Broker.unlink(edit self, child: Name) -> Bool {
     wake(id, subscriber)
   }
 
-  true
+  none
 }
 
 // Offers a sighting to every subscriber, and returns its number, or none if the numbers have run
@@ -357,8 +357,6 @@ pub fn Broker.publish(
   @last_number
 }
 
-pub type RideReply = published(number: Int) | out_of_order | out_of_numbers
-
 // Publishes a sighting, and puts the part that it saw on the carrier.
 pub fn Broker.ride(
   edit self,
@@ -367,14 +365,18 @@ pub fn Broker.ride(
   frame: Name,
   sample: Sample,
   now: MonotonicTime,
-) -> RideReply {
-  claim (result is :out_of_order)
-    == ((old @parts).by_label.get(label) is some(last) and sample.time < last.time())
-  claim if result is :out_of_numbers { @last_number == Int.max_value() }
-  claim if result is not :published(_) { identical(self, old self) }
+) -> Reply {
+  claim if (old @parts).by_label.get(label) is some(last) and sample.time < last.time() {
+    result == :refused(:out_of_order)
+  } else {
+    result is :numbered(_)
+      or (result == :refused(:out_of_numbers) and @last_number == Int.max_value())
+  }
+
+  claim if result is :refused(_) { identical(self, old self) }
 
   // The subscribers are offered its sighting, just as if that had been published alone.
-  claim if result is :published(number) {
+  claim if result is :numbered(number) {
     published = Frozen.of(Sighting { number, label, frame, sample, deadline: now + @hold })
     number == old @last_number + 1 and every id, earlier in old @subscribers {
       @subscribers.has(id) and @subscribers[id].was_offered(earlier, published)
@@ -382,7 +384,7 @@ pub fn Broker.ride(
   }
 
   // The part has this ride, whether or not that can be placed.
-  claim if result is :published(number) {
+  claim if result is :numbered(number) {
     sighting = Sighting { number, label, frame, sample, deadline: now + @hold }
     @parts.made_room_for(old @parts, label)
       and @parts.by_label.get(label) is some(part)
@@ -391,46 +393,43 @@ pub fn Broker.ride(
       and part.waits_if(@hold > 0s)
   }
 
-  if @parts.by_label.get(label) is some(last) and sample.time < last.time() { return :out_of_order }
-  number = @publish(label, frame, sample, now) else return :out_of_numbers
+  if @parts.by_label.get(label) is some(last) and sample.time < last.time() {
+    return :refused(:out_of_order)
+  }
+
+  number = @publish(label, frame, sample, now) else return :refused(:out_of_numbers)
   sighting = Sighting { number, label, frame, sample, deadline: now + @hold }
   @parts.put(Part(Frozen.of(Ride { sighting, carrier }), @tree, can_wait: @hold > 0s))
-  :published(number)
+  :numbered(number)
 }
 
-// Returns false if there's no such part.
-pub fn Broker.forget(edit self, label: Name) -> Bool {
-  claim result == (old @parts).by_label.has(label) and @parts.lost_only(old @parts, label)
+pub fn Broker.forget(edit self, label: Name) -> Refusal? {
+  claim if (old @parts).by_label.has(label) { result is none } else { result == :no_part }
+  claim @parts.lost_only(old @parts, label)
 
-  @parts.forget(label)
+  if @parts.forget(label) { none } else { :no_part }
 }
 
-pub type AskReply =
-  | accepted(number: Int)
-  | not_subscribed
-  | no_part
-  | too_early
-  | out_of_numbers
-  | cut_off
-
-// Takes a subscriber's question about where a part is at some time.
+// Takes a subscriber's question about where a part is at some time. Returns none if the subscriber
+// is cut off, since an `ok` would promise an answer that can't be queued.
 pub fn Broker.ask(
   edit self,
   id: SubscriberId,
   label: Name,
   time: Time,
   now: MonotonicTime,
-) -> AskReply {
+) -> Reply? {
   claim @leaves_others(old self, id)
   claim match ((old @subscribers).get(id), @parts.by_label.get(label)) {
-    (none, _) => result is :not_subscribed and identical(self, old self)
-    (_, none) => result is :no_part and identical(self, old self)
-    (_, some(part)) if time < part.time() => result is :too_early and identical(self, old self)
+    (none, _) => result == :refused(:not_subscribed) and identical(self, old self)
+    (_, none) => result == :refused(:no_part) and identical(self, old self)
+    (_, some(part)) if time < part.time() =>
+      result == :refused(:too_early) and identical(self, old self)
     (some(earlier), _) if earlier.is_behind() =>
-      result is :cut_off and @subscribers.has(id) and @subscribers[id].was_closed(earlier)
+      result is none and @subscribers.has(id) and @subscribers[id].was_closed(earlier)
     (some(earlier), _) if earlier.asked == Int.max_value() =>
-      result is :out_of_numbers and identical(@subscribers.get(id), earlier)
-    (some(earlier), some(part)) => result is :accepted(number)
+      result == :refused(:out_of_numbers) and identical(@subscribers.get(id), earlier)
+    (some(earlier), some(part)) => result is some(:numbered(number))
       and number == earlier.asked + 1
       and @subscribers.has(id)
       and @subscribers[id].was_asked(
@@ -441,16 +440,16 @@ pub fn Broker.ask(
       )
   }
 
-  edit subscriber = @subscribers.get(id) else return :not_subscribed
-  part = @parts.by_label.get(label) else return :no_part
-  if time < part.time() { return :too_early }
+  edit subscriber = @subscribers.get(id) else return :refused(:not_subscribed)
+  part = @parts.by_label.get(label) else return :refused(:no_part)
+  if time < part.time() { return :refused(:too_early) }
   number = subscriber.ask(@tree, part, time, now + @hold, can_wait: @hold > 0s) else {
-    return if subscriber.is_closed { :cut_off } else { :out_of_numbers }
+    return if subscriber.is_closed { none } else { :refused(:out_of_numbers) }
   }
 
   wake(id, subscriber)
   deadline_added.wake_all()
-  :accepted(number)
+  :numbered(number)
 }
 
 // Gives up on everything whose hold is over.

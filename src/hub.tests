@@ -95,6 +95,8 @@ fn Place.pose(self) -> Pose {
 
 fn Run.now(self) -> MonotonicTime { @start + Duration.from_ms(@now_ms) }
 
+fn line_for(refusal: Refusal?) -> Text { protocol.reply_line(Reply.done_unless(refusal)) }
+
 fn Run.report(edit self, child: Frame, parent: Name, is_fixed: Bool, time: Int, place: Place) {
   refusal = @broker.add_sample(Update {
     child: child.name,
@@ -104,7 +106,7 @@ fn Run.report(edit self, child: Frame, parent: Name, is_fixed: Bool, time: Int, 
   })
 
   report = Report { child: child.name, parent, is_fixed, time, placement: place.in_model() }
-  expect (refusal.map(protocol.refusal_line) else "ok\n") == @cell.report(report)
+  expect line_for(refusal) == @cell.report(report)
 }
 
 // Returns the new sighting's number.
@@ -127,11 +129,11 @@ fn Run.ride(edit self, trip: Trip) {
   sample = Sample { time: trip.time, pose: trip.place.pose() }
   reply = @broker.ride(trip.label.name, trip.carrier.name, trip.frame.name, sample, @now())
   if @last_trips.get(trip.label) is some(last) and trip.time < @trips[last].time {
-    expect reply == :out_of_order
+    expect reply == :refused(:out_of_order)
     return
   }
 
-  expect reply == :published(@owe_everyone(trip.label.name, trip.frame, trip.time, trip.place))
+  expect reply == :numbered(@owe_everyone(trip.label.name, trip.frame, trip.time, trip.place))
   @last_trips[trip.label] = @trips.size
   @trips.push(trip)
 }
@@ -139,18 +141,18 @@ fn Run.ride(edit self, trip: Trip) {
 fn Run.ask(edit self, viewer: Frame, label: Label, time: Int) {
   reply = @broker.ask(@viewers.get(viewer) else return, label.name, time, @now())
   trip = @last_trips.get(label) else {
-    expect reply == :no_part
+    expect reply == :refused(:no_part)
     return
   }
 
   if time < @trips[trip].time {
-    expect reply == :too_early
+    expect reply == :refused(:too_early)
     return
   }
 
   @question_counts.increment(viewer)
   number = @question_counts[viewer]
-  expect reply == :accepted(number)
+  expect reply == :numbered(number)
   @inquiries.push(Inquiry { viewer, number, trip, time, deadline_ms: @now_ms + hold_ms })
 }
 
@@ -164,14 +166,16 @@ fn Run.step(edit self, step: Step) {
     }
     :set_max_gap(child, span) => {
       refusal = @broker.set_max_gap(child.name, span)
-      expect (refusal.map(protocol.refusal_line) else "ok\n") == @cell.set_span(child.name, span)
+      expect line_for(refusal) == @cell.set_span(child.name, span)
     }
-    :unlink(child) => expect @broker.unlink(child.name) == @cell.unlink(child.name)
+    :unlink(child) => expect line_for(@broker.unlink(child.name)) == @cell.unlink(child.name)
     :see(frame, time, place) => @see(frame, time, place)
     :ride(label, carrier, frame, time, place) =>
       @ride(Trip { label, carrier, frame, time, place, deadline_ms: @now_ms + hold_ms })
-    :forget(label) =>
-      expect @broker.forget(label.name) == (@last_trips.swap_remove(label) is not none)
+    :forget(label) => {
+      line = if @last_trips.swap_remove(label) is none { "error no_part\n" } else { "ok\n" }
+      expect line_for(@broker.forget(label.name)) == line
+    }
     :ask(viewer, label, time) => @ask(viewer, label, time)
     :wait(ticks) => {
       @now_ms += 5 * ticks
@@ -464,9 +468,9 @@ test "a ride is unplaced as soon as a link on its path forgets its time" {
   broker.move("arm", 0)
   for time in 0..4096 { broker.move("belt", time) }
 
-  expect broker.ride("bolt", "belt", "arm", helpers.sample(1), now) == :published(1)
+  expect broker.ride("bolt", "belt", "arm", helpers.sample(1), now) == :numbered(1)
   id = broker.subscribe("belt") else panic("no room")
-  expect broker.ask(id, "bolt", 9000, now) == :accepted(1)
+  expect broker.ask(id, "bolt", 9000, now) == :numbered(1)
   broker.move("belt", 4096)
   expect broker.take_lines(id) == ""
 
@@ -478,12 +482,12 @@ test "a ride is unplaced as soon as a link on its path forgets its time" {
 test "questions count toward the unsent answers, and one too many cuts off its asker" {
   var broker = new(1s, 100ms)
   now = Clock.monotonic()
-  expect broker.ride("bolt", "arm", "arm", helpers.sample(0), now) == :published(1)
+  expect broker.ride("bolt", "arm", "arm", helpers.sample(0), now) == :numbered(1)
   id = broker.subscribe("arm") else panic("no room")
-  for number in 1..=10_000 { expect broker.ask(id, "bolt", 0, now) == :accepted(number) }
+  for number in 1..=10_000 { expect broker.ask(id, "bolt", 0, now) == :numbered(number) }
 
-  expect broker.ask(id, "bolt", 0, now) == :cut_off
+  expect broker.ask(id, "bolt", 0, now) is none
   batch = broker.take_answers(id)
   expect batch.is_last and batch.answers.size == 10_000
-  expect broker.ask(id, "bolt", 0, now) == :cut_off
+  expect broker.ask(id, "bolt", 0, now) is none
 }

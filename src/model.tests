@@ -113,11 +113,12 @@ pub fn Cell.set_span(edit self, child: Str, span: Int) -> Text {
   "ok\n"
 }
 
-pub fn Cell.unlink(edit self, child: Str) -> Bool {
-  had_link = @reports.any(it => it.child == child)
+// Returns the line that `unlink` should get in reply.
+pub fn Cell.unlink(edit self, child: Str) -> Text {
+  if not @reports.any(it => it.child == child) { return "error no_link\n" }
   @reports.retain(it => it.child != child)
   @spans.swap_remove(child)
-  had_link
+  "ok\n"
 }
 
 fn Cell.placement(self, child: Str, time: Int) -> Placement? {

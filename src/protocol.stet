@@ -2,9 +2,10 @@
 import ./convert { Missing, Outcome }
 import ./history { Motion, Sample, Span, Time }
 import ./pose { Pose }
+import ./reply { Refusal, Reply }
 import ./request { Answer, Question }
 import ./sighting { Sighting }
-import ./tree { Name, Refusal, Update }
+import ./tree { Name, Update }
 
 const decimal_places = 9
 
@@ -75,14 +76,28 @@ fn parse_pose(words: [Str]) -> Pose? {
   pose.of([x, y, z], [qx, qy, qz, qw])
 }
 
-pub fn refusal_line(refusal: Refusal) -> Text {
+pub fn reply_line(reply: Reply) -> Text {
+  match reply {
+    :done => "ok\n"
+    :numbered(number) => "ok {number}\n"
+    :refused(refusal) => "error {refusal_words(refusal)}\n"
+  }
+}
+
+fn refusal_words(refusal: Refusal) -> Text {
   match refusal {
-    :has_parent(parent) => "error has_parent {parent}\n"
-    :has_motion(motion) => "error is_{motion.name}\n"
-    :forms_loop => "error forms_loop\n"
-    :out_of_order => "error out_of_order\n"
-    :too_many_links => "error too_many_links\n"
-    :no_link => "error no_link\n"
+    :has_parent(parent) => "has_parent {parent}"
+    :has_motion(motion) => "is_{motion.name}"
+    :forms_loop => "forms_loop"
+    :out_of_order => "out_of_order"
+    :too_many_links => "too_many_links"
+    :no_link => "no_link"
+    :no_part => "no_part"
+    :too_early => "too_early"
+    :not_subscribed => "not_subscribed"
+    :already_subscribed => "already_subscribed"
+    :too_many_subscribers => "too_many_subscribers"
+    :out_of_numbers => "out_of_numbers"
   }
 }
 

@@ -69,7 +69,8 @@ test "each of a pose's seven numbers keeps its place" {
 }
 
 expect parse_command([0xff]) fails :bad_command
-expect refusal_line(:too_many_links) == "error too_many_links\n"
+expect reply_line(:refused(:too_many_links)) == "error too_many_links\n"
+expect reply_line(:refused(:out_of_numbers)) == "error out_of_numbers\n"
 
 expect parse_command("ride bolt belt cam 7 1 0 0 0 0 0 1")
   == :ride("bolt", "belt", "cam", sample(7, 1.0))

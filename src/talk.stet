@@ -4,6 +4,7 @@ import tasks
 import server/listener
 import ./hub { Hub, SubscriberId }
 import ./protocol { Command, Malformed }
+import ./reply { Reply }
 import ./request { Answer }
 import ./turns
 
@@ -131,7 +132,7 @@ fn run_commands(edit connection: listener.Connection, edit subscription: Subscri
 
 fn run_next_command(edit connection: listener.Connection, edit subscription: Subscription?) {
   command = protocol.parse_command(next_line(edit connection, subscription?.id))
-  connection.send(run_command(command, edit subscription))
+  connection.send(protocol.reply_line(run_command(command, edit subscription)))
   if command is :see(..) | :ride(..) { turns.give_way() }
 
   // An arm may only listen, and a camera may see nothing for hours. TCP keepalive drops the dead.
@@ -169,44 +170,30 @@ fn send_answers(edit connection: listener.Connection, answers: [Answer]) {
   connection.mark_idle()
 }
 
-fn run_command(command: Command, edit subscription: Subscription?) -> Text {
+fn run_command(command: Command, edit subscription: Subscription?) -> Reply {
   // A question is asked for this connection's own subscriber, which alone gets the answer.
   claim before Hub.ask(id, _, _, _) { old subscription?.id == id }
 
   match command {
-    :update(update) => protocol.refusal_line(Hub.add_sample(update) else return "ok\n")
-    :set_max_gap(child, max_gap) =>
-      protocol.refusal_line(Hub.set_max_gap(child, max_gap) else return "ok\n")
-    :unlink(child) => if Hub.unlink(child) { "ok\n" } else { "error no_link\n" }
-    :see(label, frame, sample) => {
-      number =
-        Hub.publish(label, frame, sample, Clock.monotonic()) else return "error out_of_numbers\n"
-      "ok {number}\n"
+    :update(update) => Reply.done_unless(Hub.add_sample(update))
+    :set_max_gap(child, max_gap) => Reply.done_unless(Hub.set_max_gap(child, max_gap))
+    :unlink(child) => Reply.done_unless(Hub.unlink(child))
+    :see(label, frame, sample) => match Hub.publish(label, frame, sample, Clock.monotonic()) {
+      some(number) => :numbered(number)
+      none => :refused(:out_of_numbers)
     }
-    :ride(label, carrier, frame, sample) => {
-      match Hub.ride(label, carrier, frame, sample, Clock.monotonic()) {
-        :published(number) => "ok {number}\n"
-        :out_of_order => "error out_of_order\n"
-        :out_of_numbers => "error out_of_numbers\n"
-      }
-    }
-    :forget(label) => if Hub.forget(label) { "ok\n" } else { "error no_part\n" }
+    :ride(label, carrier, frame, sample) =>
+      Hub.ride(label, carrier, frame, sample, Clock.monotonic())
+    :forget(label) => Reply.done_unless(Hub.forget(label))
     :ask(label, time) => {
-      id = subscription?.id else return "error not_subscribed\n"
-      match Hub.ask(id, label, time, Clock.monotonic()) {
-        :accepted(number) => "ok {number}\n"
-        :not_subscribed => "error not_subscribed\n"
-        :no_part => "error no_part\n"
-        :too_early => "error too_early\n"
-        :out_of_numbers => "error out_of_numbers\n"
-        :cut_off => fail TooSlow {}  // An `ok` would promise an answer that can't be queued.
-      }
+      id = subscription?.id else return :refused(:not_subscribed)
+      Hub.ask(id, label, time, Clock.monotonic()) else fail TooSlow {}
     }
     :subscribe(frame) => {
-      if subscription is not none { return "error already_subscribed\n" }
-      id = Hub.subscribe(frame) else return "error too_many_subscribers\n"
+      if subscription is not none { return :refused(:already_subscribed) }
+      id = Hub.subscribe(frame) else return :refused(:too_many_subscribers)
       subscription = Subscription { id }
-      "ok\n"
+      :done
     }
   }
 }

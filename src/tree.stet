@@ -2,6 +2,7 @@
 part proofs/loops
 
 import ./history { History, Motion, Sample, Span, Time, is_extended, is_gap }
+import ./reply { Refusal }
 
 const max_name_size = 64
 const max_links = 256
@@ -26,14 +27,6 @@ pub type Tree {
 
 // What a device says about one link.
 pub data Update { child: Name, parent: Name, motion: Motion, sample: Sample }
-
-pub type Refusal =
-  | has_parent(Name)
-  | has_motion(Motion)
-  | forms_loop
-  | out_of_order
-  | too_many_links
-  | no_link
 
 pub fn Tree.new(default_max_gap: Span) -> Tree { Tree { default_max_gap } }
 
@@ -228,11 +221,10 @@ pub spec fn has_new_max_gap(before: Tree, child: Name, max_gap: Span, after: Tre
     and identical(link.history.samples, earlier.history.samples)
 }
 
-// Forgets the child's link and its samples, which makes the child a root. Returns false if it was
-// one already.
-pub fn Tree.unlink(edit self, child: Name) -> Bool {
-  claim result == (old @links).has(child) and not @links.has(child)
-  claim differs_only_at(old self, self, child)
+// Forgets the child's link and its samples, which makes the child a root.
+pub fn Tree.unlink(edit self, child: Name) -> Refusal? {
+  claim if (old @links).has(child) { result is none } else { result == :no_link }
+  claim not @links.has(child) and differs_only_at(old self, self, child)
 
-  @links.swap_remove(child) is not none
+  if @links.swap_remove(child) is none { :no_link } else { none }
 }

@@ -32,8 +32,8 @@ test "an unlinked frame keeps its children, and may take any parent outside them
   var tree = Tree(100_000)
   expect tree.link("hand", "arm") is none
   expect tree.link("arm", "floor") is none
-  expect tree.unlink("arm")
-  expect not tree.unlink("arm")
+  expect tree.unlink("arm") is none
+  expect tree.unlink("arm") == :no_link
   expect tree.link("arm", "hand") == :forms_loop
   expect tree.link("floor", "hand") is none
   expect tree.lineage("floor") == ["floor", "hand", "arm"]
@@ -46,7 +46,7 @@ test "a link has its own longest gap until it's unlinked" {
   expect tree.link("arm", "floor") is none
   expect tree.links.map((_, link) => link.history.max_gap) == [7, 100_000]
 
-  expect tree.unlink("belt")
+  expect tree.unlink("belt") is none
   expect tree.set_max_gap("belt", 7) == :no_link
   expect tree.link("belt", "floor") is none
   expect tree.links["belt"].history.max_gap == 100_000
