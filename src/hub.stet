@@ -390,7 +390,7 @@ pub fn Broker.ride(
       and @parts.by_label.get(label) is some(part)
       and identical(part.ride.value, Ride { sighting, carrier })
       and part.is_true(@tree)
-      and part.waits_if(@hold > 0s)
+      and part.place.waits_if(@hold > 0s)
   }
 
   if @parts.by_label.get(label) is some(last) and sample.time < last.time() {
@@ -434,7 +434,7 @@ pub fn Broker.ask(
       and @subscribers.has(id)
       and @subscribers[id].was_asked(
         earlier,
-        Question { number, time, deadline: now + @hold, part },
+        Question(number, time, now + @hold, part),
         @tree,
         @hold > 0s,
       )

@@ -17,19 +17,21 @@ pub type Place = placed(Pose) | waiting(Missing) | unplaced(Missing)
 
 pub data Part { ride: Frozen<Ride>, place: Place }
 
-// Its place, or what it lacks, is what the links now give at the ride's time.
-pub spec fn Part.is_true(self, tree: Tree) -> Bool {
-  outcome: Outcome = match @place {
+// That place, or what it lacks, is what the links now give at the ride's time.
+pub spec fn Ride.has_place(self, tree: Tree, place: Place) -> Bool {
+  outcome: Outcome = match place {
     :placed(pose) => :converted(pose)
     :waiting(missing) | :unplaced(missing) => :missing(missing)
   }
 
-  @ride.sighting.has_outcome(tree, @ride.carrier, outcome)
+  @sighting.has_outcome(tree, @carrier, outcome)
 }
 
+pub spec fn Part.is_true(self, tree: Tree) -> Bool { @ride.has_place(tree, @place) }
+
 // It waits just if it can, and a later sample may still place it.
-pub spec fn Part.waits_if(self, can_wait: Bool) -> Bool {
-  match @place {
+pub spec fn Place.waits_if(self, can_wait: Bool) -> Bool {
+  match self {
     :placed(_) => true
     :waiting(missing) => can_wait and missing.may_arrive()
     :unplaced(missing) => not (can_wait and missing.may_arrive())
@@ -42,19 +44,24 @@ pub spec fn Part.follows(self, earlier: Part, tree: Tree) -> Bool {
     or (earlier.is_waiting()
       and identical(@ride, earlier.ride)
       and @is_true(tree)
-      and @waits_if(true))
+      and @place.waits_if(true))
 }
 
 pub fn Part.new(take ride: Frozen<Ride>, tree: Tree, can_wait: Bool) -> Part {
-  claim identical(result.ride, ride) and result.is_true(tree) and result.waits_if(can_wait)
+  claim identical(result.ride, ride) and result.is_true(tree) and result.place.waits_if(can_wait)
 
-  place: Place = match ride.sighting.convert(tree, ride.carrier) {
+  Part { place: ride.place(tree, can_wait), ride }
+}
+
+// Works out the ride's place from the links as they now stand.
+pub fn Ride.place(self, tree: Tree, can_wait: Bool) -> Place {
+  claim @has_place(tree, result) and result.waits_if(can_wait)
+
+  match @sighting.convert(tree, @carrier) {
     :converted(pose) => :placed(pose)
     :missing(missing) if can_wait and missing.may_arrive() => :waiting(missing)
     :missing(missing) => :unplaced(missing)
   }
-
-  Part { ride, place }
 }
 
 pub fn Part.time(self) -> Time { @ride.sighting.sample.time }
@@ -70,7 +77,7 @@ pub type Parts {
   }
   claim every label, part in @by_label { part.ride.sighting.label == label }
   claim every _, part in @by_label {
-    if part.is_waiting() { part.waits_if(true) }
+    if part.is_waiting() { part.place.waits_if(true) }
   }
   claim @by_label.size <= max_parts
 
@@ -122,7 +129,7 @@ pub fn Parts.new() -> Parts { Parts {} }
 
 // Replaces the part that has the same label, or else makes room for a new one.
 pub fn Parts.put(edit self, take part: Part) {
-  proved require if part.is_waiting() { part.waits_if(true) }
+  proved require if part.is_waiting() { part.place.waits_if(true) }
   claim identical(@by_label.get(part.ride.sighting.label), part)
   claim @made_room_for(old self, part.ride.sighting.label)
 
@@ -179,25 +186,7 @@ pub fn Parts.move_on(edit self, next: fn(Wait) -> Missing?) {
 
   claim @matches(old self, (part, earlier) => identical(part, earlier.moved_on(next)))
 
-  for label in @waiting {
-    invariant @by_label.size == old @by_label.size
-    invariant every other: Name {
-      if (old @by_label).get(other) is some(earlier) {
-        @by_label.has(other)
-          and identical(
-            @by_label[other],
-            if _rest.has(other) { earlier } else { earlier.moved_on(next) },
-          )
-      } else {
-        not @by_label.has(other)
-      }
-    }
-
-    edit part = @by_label[label]
-    if part.place is :waiting(missing) and next(part.ride.wait(missing)) is some(lacking) {
-      part.place = :waiting(lacking)
-    }
-  }
+  @step_waiting((ride, missing) => :wait_for(next(ride.wait(missing)) else return :stay))
 }
 
 // Tries again to place each waiting part that `is_affected` picks.
@@ -211,31 +200,9 @@ pub fn Parts.retry(edit self, tree: Tree, is_affected: fn(Wait) -> Bool) {
     @has_true_waits(tree)
   }
 
-  for label in @waiting {
-    invariant @by_label.size == old @by_label.size
-    invariant every other: Name {
-      if (old @by_label).get(other) is some(earlier) {
-        @by_label.has(other)
-          and if not _rest.has(other)
-              and earlier.place is :waiting(missing)
-              and is_affected(earlier.ride.wait(missing)) {
-                part = @by_label[other]
-                identical(part.ride, earlier.ride) and part.is_true(tree) and part.waits_if(true)
-              } else {
-                identical(@by_label[other], earlier)
-              }
-      } else {
-        not @by_label.has(other)
-      }
-    }
-
-    edit part = @by_label[label]
-    if part.place is :waiting(missing) and is_affected(part.ride.wait(missing)) {
-      part = Part(part.ride, tree, can_wait: true)
-    }
-  }
-
-  @waiting.retain(label => @by_label[label].is_waiting())
+  @step_waiting((ride, missing) => {
+    if is_affected(ride.wait(missing)) { :try_again(tree) } else { :stay }
+  })
 }
 
 // A ride that's still waiting at its deadline is unplaced, for what it lacks then.
@@ -251,27 +218,63 @@ pub spec fn Part.expired(self, now: MonotonicTime) -> Part {
 pub fn Parts.expire(edit self, now: MonotonicTime) {
   claim @matches(old self, (part, earlier) => identical(part, earlier.expired(now)))
 
+  @step_waiting((ride, _) => if ride.sighting.deadline <= now { :give_up } else { :stay })
+}
+
+// What to do with a part that's waiting.
+type Step = stay | wait_for(Missing) | try_again(read Tree) | give_up
+
+// It's what `earlier` becomes by the step that `choose` picks, if it was waiting.
+spec fn Part.took_step(self, earlier: Part, choose: fn(Ride, Missing) -> Step) -> Bool {
+  :waiting(missing) = earlier.place else return identical(self, earlier)
+  identical(@ride, earlier.ride) and match choose(earlier.ride, missing) {
+    :stay => identical(@place, earlier.place)
+    :wait_for(next) => identical(@place, :waiting(next))
+    :try_again(tree) => @is_true(tree) and @place.waits_if(true)
+    :give_up => identical(@place, :unplaced(missing))
+  }
+}
+
+// Has each waiting part take the step that `choose` picks for its ride and what that lacks.
+fn Parts.step_waiting(edit self, choose: fn(Ride, Missing) -> Step) {
+  proved require every _, part in @by_label {
+    if part.place is :waiting(missing) and choose(part.ride, missing) is :wait_for(next) {
+      next.may_arrive()
+    }
+  }
+
+  claim @matches(old self, (part, earlier) => part.took_step(earlier, choose))
+
+  var is_any_settled = false
   for label in @waiting {
     invariant @by_label.size == old @by_label.size
     invariant every other: Name {
       if (old @by_label).get(other) is some(earlier) {
         @by_label.has(other)
-          and identical(
-            @by_label[other],
-            if _rest.has(other) { earlier } else { earlier.expired(now) },
-          )
+          and (is_any_settled or @by_label[other].is_waiting() == earlier.is_waiting())
+          and if _rest.has(other) {
+            identical(@by_label[other], earlier)
+          } else {
+            @by_label[other].took_step(earlier, choose)
+          }
       } else {
         not @by_label.has(other)
       }
     }
 
     edit part = @by_label[label]
-    if part.place is :waiting(missing) and part.ride.sighting.deadline <= now {
-      part.place = :unplaced(missing)
+    :waiting(missing) = part.place else continue
+    part.place = match choose(part.ride, missing) {
+      :stay => continue
+      :wait_for(next) => :waiting(next)
+      :try_again(tree) => part.ride.place(tree, can_wait: true)
+      :give_up => :unplaced(missing)
     }
+
+    if not part.is_waiting() { is_any_settled = true }
   }
 
-  @waiting.retain(label => @by_label[label].is_waiting())
+  if is_any_settled { @waiting.retain(label => @by_label[label].is_waiting()) }
 }
 
 pub fn Parts.next_deadline(self) -> MonotonicTime? {

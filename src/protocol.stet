@@ -117,11 +117,11 @@ fn sighting_line(sighting: Sighting, outcome: Outcome) -> Text {
 }
 
 fn question_line(question: Question, outcome: Outcome) -> Text {
-  ride = question.part.ride
+  ride = question.ride
   heading = "{question.number} {ride.sighting.label} {ride.carrier} {question.time}"
   match outcome {
     :converted(converted) => "found {heading} {pose_words(converted)}\n"
-    :missing(missing) if question.part.place is :placed(_) =>
+    :missing(missing) if question.progress is :placed(_) =>
       "lost {heading} {missing_words(missing)}\n"
     :missing(missing) => "lost {heading} unplaced {missing_words(missing)}\n"
   }

@@ -1,21 +1,49 @@
 // What a subscriber is owed an answer to, and how that answer is worked out.
 import ./convert { Missing, Outcome, Wait, is_measured, is_never_made_up, is_outcome }
 import ./history { Sample, Time }
-import ./parts { Part }
+import ./parts { Part, Place, Ride }
 import ./pose { Pose }
 import ./sighting { Sighting }
 import ./tree { Name, Tree }
 
-// Asks where a part is at `time`. A question has its own copy of the part, so it stays with the
-// same ride whatever becomes of the label. If that ride is waiting, the copy waits as it does.
-pub data Question { number: Int, time: Time, deadline: MonotonicTime, part: Part }
+// Asks where a part is at `time`. A question keeps the part's ride, so it stays with that whatever
+// becomes of the label. If the ride is waiting, the question works out its place for itself.
+pub data Question {
+  number: Int,
+  time: Time,
+  deadline: MonotonicTime,
+  ride: Frozen<Ride>,
+  progress: Progress,
+}
+
+// How far a question's ride has got. What it lacks while it waits is kept by the question's hold.
+pub type Progress = placed(Pose) | waiting | unplaced(Missing)
+
+pub fn Question.new(number: Int, time: Time, deadline: MonotonicTime, part: Part) -> Question {
+  claim result.number == number and result.time == time and result.deadline == deadline
+  claim identical(result.ride, part.ride) and match part.place {
+    :placed(pose) => identical(result.progress, :placed(pose))
+    :waiting(_) => result.progress is :waiting
+    :unplaced(missing) => result.progress == :unplaced(missing)
+  }
+
+  Question { number, time, deadline, ride: part.ride, progress: progress_of(part.place) }
+}
+
+fn progress_of(place: Place) -> Progress {
+  match place {
+    :placed(pose) => :placed(pose)
+    :waiting(_) => :waiting
+    :unplaced(missing) => :unplaced(missing)
+  }
+}
 
 pub type Request = sighting(Frozen<Sighting>) | question(Frozen<Question>)
 
 // Sightings and questions are numbered apart.
 pub type Id = sighting(Int) | question(Int)
 
-// If a question's part has no place, the outcome says what its ride lacks.
+// If a question's ride has no place, the outcome says what that lacks.
 pub data Answer { request: Request, outcome: Outcome }
 
 pub fn Request.id(self) -> Id {
@@ -29,9 +57,9 @@ pub fn Request.id(self) -> Id {
 pub fn Request.wait(self, viewer: Name, missing: Missing) -> Wait {
   match self {
     :sighting(sighting) => sighting.wait(viewer, missing)
-    :question(question) if question.part.is_waiting() => question.part.ride.wait(missing)
+    :question(question) if question.progress is :waiting => question.ride.wait(missing)
     :question(question) => Wait {
-      from: question.part.ride.carrier,
+      from: question.ride.carrier,
       to: viewer,
       time: question.time,
       missing,
@@ -43,11 +71,11 @@ pub fn Request.wait(self, viewer: Name, missing: Missing) -> Wait {
 pub spec fn Request.sample(self) -> Sample {
   match self {
     :sighting(sighting) => sighting.sample
-    :question(question) if question.part.place is :placed(pose) => Sample {
+    :question(question) if question.progress is :placed(pose) => Sample {
       time: question.time,
       pose,
     }
-    :question(question) => question.part.ride.sighting.sample
+    :question(question) => question.ride.sighting.sample
   }
 }
 
@@ -56,16 +84,16 @@ pub fn Request.deadline(self) -> MonotonicTime {
   claim match self {
     :sighting(sighting) => result == sighting.deadline
     :question(question) => {
-      ride_deadline = question.part.ride.sighting.deadline
-      is_sooner = question.part.place is :waiting(_) and ride_deadline < question.deadline
+      ride_deadline = question.ride.sighting.deadline
+      is_sooner = question.progress is :waiting and ride_deadline < question.deadline
       result == if is_sooner { ride_deadline } else { question.deadline }
     }
   }
 
   match self {
     :sighting(sighting) => sighting.deadline
-    :question(question) if question.part.is_waiting() =>
-      min(question.deadline, question.part.ride.sighting.deadline)
+    :question(question) if question.progress is :waiting =>
+      min(question.deadline, question.ride.sighting.deadline)
     :question(question) => question.deadline
   }
 }
@@ -76,24 +104,34 @@ pub fn Request.answer(self, tree: Tree, viewer: Name) -> Answer {
 
   match self {
     :sighting(sighting) => Answer { request: self, outcome: sighting.convert(tree, viewer) }
-    :question(question) if question.part.is_waiting() => {
-      retried = Question { ..question.value, part: Part(question.part.ride, tree, can_wait: true) }
-      Answer { outcome: retried.outcome(tree, viewer), request: :question(Frozen.of(retried)) }
+    :question(question) => match question.progress {
+      :placed(pose) => Answer { request: self, outcome: question.convert(pose, tree, viewer) }
+      :waiting => question.retry_ride(tree, viewer)
+      :unplaced(missing) => Answer { request: self, outcome: :missing(missing) }
     }
-    :question(question) => Answer { request: self, outcome: question.outcome(tree, viewer) }
   }
 }
 
-fn Question.outcome(self, tree: Tree, viewer: Name) -> Outcome {
-  match @part.place {
-    :placed(pose) => convert.convert(tree, Sample { time: @time, pose }, @part.ride.carrier, viewer)
+// Tries to place the question's ride, and answers with what comes of that.
+fn Question.retry_ride(self, tree: Tree, viewer: Name) -> Answer {
+  place = @ride.place(tree, can_wait: true)
+  outcome: Outcome = match place {
+    :placed(pose) => @convert(pose, tree, viewer)
     :waiting(missing) | :unplaced(missing) => :missing(missing)
   }
+
+  retried = Question { ..self, progress: progress_of(place) }
+  Answer { request: :question(Frozen.of(retried)), outcome }
+}
+
+// Brings a place on the carrier to the viewer, at the time that was asked about.
+fn Question.convert(self, place: Pose, tree: Tree, viewer: Name) -> Outcome {
+  convert.convert(tree, Sample { time: @time, pose: place }, @ride.carrier, viewer)
 }
 
 // Whether a later sample may still change it.
 pub fn Answer.may_wait(self) -> Bool {
-  if @request is :question(question) and question.part.place is :unplaced(_) { return false }
+  if @request is :question(question) and question.progress is :unplaced(_) { return false }
   @outcome is :missing(missing) and missing.may_arrive()
 }
 
@@ -101,15 +139,17 @@ pub fn Answer.may_wait(self) -> Bool {
 pub spec fn Answer.is_true(self, tree: Tree, viewer: Name) -> Bool {
   match @request {
     :sighting(sighting) => sighting.has_outcome(tree, viewer, @outcome)
-    :question(question) => match question.part.place {
+    :question(question) => match question.progress {
       :placed(pose) => is_outcome(
         tree,
         Sample { time: question.time, pose },
-        question.part.ride.carrier,
+        question.ride.carrier,
         viewer,
         @outcome,
       )
-      :waiting(missing) => @outcome == :missing(missing) and question.part.is_true(tree)
+      :waiting => @outcome is :missing(missing)
+        and missing.may_arrive()
+        and question.ride.sighting.has_outcome(tree, question.ride.carrier, @outcome)
       :unplaced(missing) => @outcome == :missing(missing)
     }
   }
@@ -124,16 +164,16 @@ pub proof fn is_never_guessed(
   when_placed: Tree,
   when_answered: Tree,
 ) {
-  require question.part.is_true(when_placed)
+  require question.was_settled_by(when_placed)
   require Answer { request: :question(question), outcome: :converted(found) }.is_true(
     when_answered, viewer,
   )
 
-  spec ride = question.part.ride
+  spec ride = question.ride
   claim is_measured(when_placed, ride.sighting.frame, ride.carrier, ride.sighting.sample.time)
   claim is_measured(when_answered, ride.carrier, viewer, question.time)
 
-  if question.part.place is :placed(pose) {
+  if question.progress is :placed(pose) {
     // The first step puts the part on its carrier.
     is_never_made_up(when_placed, ride.sighting.sample, ride.sighting.frame, ride.carrier, pose)
 
@@ -154,5 +194,17 @@ pub spec fn Request.follows(self, earlier: Request, tree: Tree) -> Bool {
   after.number == before.number
     and after.time == before.time
     and after.deadline == before.deadline
-    and after.part.follows(before.part, tree)
+    and identical(after.ride, before.ride)
+    and (identical(after.progress, before.progress)
+      or (before.progress is :waiting and after.was_settled_by(tree)))
+}
+
+// Its ride's place is what these links give, or it lacks what no later sample can give it.
+pub spec fn Question.was_settled_by(self, tree: Tree) -> Bool {
+  match @progress {
+    :placed(pose) => @ride.sighting.has_outcome(tree, @ride.carrier, :converted(pose))
+    :waiting => false
+    :unplaced(missing) => @ride.sighting.has_outcome(tree, @ride.carrier, :missing(missing))
+      and not missing.may_arrive()
+  }
 }

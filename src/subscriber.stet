@@ -70,7 +70,7 @@ pub spec fn only_adds(earlier: [Answer], outbox: [Answer], test: fn(Answer) -> B
 // Whether waiting for more samples would be of no use.
 spec fn is_final(answer: Answer) -> Bool {
   answer.outcome is :converted(_) | :missing(:no_sample(_, _, :too_old | :gap, _))
-    or (answer.request is :question(question) and question.part.place is :unplaced(_))
+    or (answer.request is :question(question) and question.progress is :unplaced(_))
 }
 
 spec fn is_among(request: Request, held: [Held]) -> Bool {
@@ -189,7 +189,7 @@ pub fn Subscriber.ask(
   } else {
     result is some(number)
       and number == old @asked + 1
-      and @was_asked(old self, Question { number, time, deadline, part }, tree, can_wait)
+      and @was_asked(old self, Question(number, time, deadline, part), tree, can_wait)
   }
 
   claim if (old self).has_true_holds(tree) { @has_true_holds(tree) }
@@ -200,7 +200,7 @@ pub fn Subscriber.ask(
   if @outbox.size >= max_unsent { @close() }
   if @is_closed { return none }
   @asked = try @asked.checked_add(1)
-  question = Frozen.of(Question { number: @asked, time, deadline, part })
+  question = Frozen.of(Question(@asked, time, deadline, part))
   answer = Request.question(question).answer(tree, @frame)
   if can_wait { answer_or_hold(edit @outbox, edit @held, answer) } else { @outbox.push(answer) }
   @asked
@@ -213,13 +213,7 @@ pub fn Subscriber.any_wait(self, test: fn(Wait) -> Bool) -> Bool {
 }
 
 pub spec fn Held.moved_on(self, viewer: Name, next: fn(Wait) -> Missing?) -> Held {
-  missing = next(@wait(viewer)) else return self
-  if @request is :question(question) and question.part.is_waiting() {
-    part = Part { ride: question.part.ride, place: :waiting(missing) }
-    Held { request: :question(Frozen.of(Question { ..question.value, part })), missing }
-  } else {
-    Held { request: @request, missing }
-  }
+  Held { request: @request, missing: next(@wait(viewer)) else @missing }
 }
 
 // Has each held request wait for what `next` gives it, if that's anything.
@@ -232,17 +226,8 @@ pub fn Subscriber.move_on(edit self, next: fn(Wait) -> Missing?) {
   claim every i, earlier in old @held { identical(@held[i], earlier.moved_on(@frame, next)) }
 
   for edit held in @held {
-    if next(held.wait(@frame)) is some(missing) { held.wait_for(missing) }
+    if next(held.wait(@frame)) is some(missing) { held.missing = missing }
   }
-}
-
-// A question's own copy of a waiting ride has to say what it lacks too.
-fn Held.wait_for(edit self, take missing: Missing) {
-  if edit @request is :question(question) and question.part.is_waiting() {
-    question.edit_value(it => { it.part.place = :waiting(missing) })
-  }
-
-  @missing = missing
 }
 
 // Tries again to answer each held request that `is_affected` picks.
