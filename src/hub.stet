@@ -24,7 +24,7 @@ import ./tree { Name, Tree, Update, differs_only_at, has_new_max_gap, has_taken 
 const max_subscribers = 32
 
 const answers_added = tasks.Notify.new()
-const subscriber_closed = tasks.Notify.new()
+const subscriber_cut_off = tasks.Notify.new()
 const deadline_added = tasks.Notify.new()
 
 pub shared port Hub = Broker {
@@ -41,7 +41,7 @@ pub shared port Hub = Broker {
   close,
   unsubscribe,
   has_answers,
-  is_closed,
+  is_cut_off,
   take_answers,
 }
 
@@ -100,7 +100,7 @@ spec fn Broker.outbox_of(self, id: SubscriberId) -> [Answer] {
 spec fn is_up_to_date(subscriber: Subscriber, last_number: Int) -> Bool {
   accepted = subscriber.accepted
   (every i in 0..accepted.size { accepted[i] == accepted[0] + i })
-    and (subscriber.is_closed or accepted.is_empty() or accepted.last() == last_number)
+    and (subscriber.is_closed() or accepted.is_empty() or accepted.last() == last_number)
 }
 
 // Each sighting that a subscriber accepted is held or answered exactly once, and no other is.
@@ -155,11 +155,11 @@ pub fn new(hold: Duration, gap_option: Duration) -> Broker {
 pub fn wake_key(id: SubscriberId) -> tasks.Notify { answers_added.derive(id) }
 
 // This is woken when the subscriber is cut off.
-pub fn cut_off_key(id: SubscriberId) -> tasks.Notify { subscriber_closed.derive(id) }
+pub fn cut_off_key(id: SubscriberId) -> tasks.Notify { subscriber_cut_off.derive(id) }
 
 fn wake(id: SubscriberId, subscriber: Subscriber) {
   if not subscriber.outbox.is_empty() { wake_key(id).wake_all() }
-  if subscriber.is_closed { cut_off_key(id).wake_all() }
+  if subscriber.status is :cut_off { cut_off_key(id).wake_all() }
 }
 
 // Adds a link's sample, and releases whatever was waiting for it, or is now too old for that link
@@ -329,7 +329,7 @@ pub fn Broker.publish(
   // Every subscriber accepts the sighting, unless it's closed.
   claim if result is some(number) {
     every _, subscriber in @subscribers {
-      subscriber.is_closed or subscriber.accepted.last() == number
+      subscriber.is_closed() or subscriber.accepted.last() == number
     }
   }
 
@@ -426,7 +426,7 @@ pub fn Broker.ask(
     (_, some(part)) if time < part.time() =>
       result == :refused(:too_early) and identical(self, old self)
     (some(earlier), _) if earlier.is_behind() =>
-      result is none and @subscribers.has(id) and @subscribers[id].was_closed(earlier)
+      result is none and @subscribers.has(id) and @subscribers[id].was_closed(earlier, :cut_off)
     (some(earlier), _) if earlier.asked == Int.max_value() =>
       result == :refused(:out_of_numbers) and identical(@subscribers.get(id), earlier)
     (some(earlier), some(part)) => result is some(:numbered(number))
@@ -444,7 +444,7 @@ pub fn Broker.ask(
   part = @parts.by_label.get(label) else return :refused(:no_part)
   if time < part.time() { return :refused(:too_early) }
   number = subscriber.ask(@tree, part, time, now + @hold, can_wait: @hold > 0s) else {
-    return if subscriber.is_closed { none } else { :refused(:out_of_numbers) }
+    return if subscriber.is_closed() { none } else { :refused(:out_of_numbers) }
   }
 
   wake(id, subscriber)
@@ -490,7 +490,7 @@ pub fn Broker.subscribe(edit self, frame: Name) -> SubscriberId? {
   claim if result is some(id) {
     not (old @subscribers).has(id)
       and @subscribers.get(id)?.frame == frame
-      and not @subscribers[id].is_closed
+      and not @subscribers[id].is_closed()
   } else {
     every id in 0..max_subscribers { @subscribers.has(id) }
   }
@@ -504,19 +504,18 @@ pub fn Broker.subscribe(edit self, frame: Name) -> SubscriberId? {
   none
 }
 
-// Stops a subscriber's sightings. All that it's still owed will be in its next batch. Returns true
-// if it had already been cut off.
+// Stops the sightings of a subscriber that's leaving. All that it's still owed will be in its next
+// batch. Returns true if it had already been cut off.
 pub fn Broker.close(edit self, id: SubscriberId) -> Bool {
-  claim result == ((old @subscribers).get(id)?.is_closed == true)
+  claim result == ((old @subscribers).get(id)?.status == :cut_off)
   claim @leaves_others(old self, id)
   claim if (old @subscribers).has(id) {
-    @subscribers.has(id) and @subscribers[id].was_closed((old @subscribers)[id])
+    @subscribers.has(id) and @subscribers[id].was_closed((old @subscribers)[id], :leaving)
   }
 
   edit subscriber = @subscribers.get(id) else return false
-  was_cut_off = subscriber.is_closed
-  subscriber.close()
-  was_cut_off
+  subscriber.close(:leaving)
+  subscriber.status is :cut_off
 }
 
 pub fn Broker.unsubscribe(edit self, id: SubscriberId) {
@@ -535,14 +534,16 @@ pub fn Broker.has_answers(self, id: SubscriberId) -> Bool {
   @subscribers.get(id) is some(subscriber) and not subscriber.outbox.is_empty()
 }
 
-pub fn Broker.is_closed(self, id: SubscriberId) -> Bool { @subscribers.get(id)?.is_closed == true }
+pub fn Broker.is_cut_off(self, id: SubscriberId) -> Bool {
+  @subscribers.get(id)?.status == :cut_off
+}
 
 pub fn Broker.take_answers(edit self, id: SubscriberId) -> Batch {
   claim identical(result.answers[..], (old self).outbox_of(id)) and @leaves_others(old self, id)
 
   // No answer is taken twice, and the batch is the last just when no more can follow.
   claim @outbox_of(id).is_empty()
-  claim result.is_last == (not @subscribers.has(id) or @subscribers[id].is_closed)
+  claim result.is_last == (not @subscribers.has(id) or @subscribers[id].is_closed())
 
   edit subscriber = @subscribers.get(id) else return Batch { answers: [], is_last: true }
   subscriber.take_answers()

@@ -12,12 +12,18 @@ const max_unsent = 10_000
 // A sighting or a question that waits, and what it waits for.
 pub data Held { request: Request, missing: Missing }
 
+// A subscriber that isn't open is closed. It then takes no more requests, and holds none.
+pub type Status =
+  | open
+  | cut_off  // It fell too far behind, so it has missed a sighting or a question.
+  | leaving  // Its connection is ending for some other reason.
+
 pub type Subscriber {
   pub readonly frame: Name,
   pub readonly held: List<Held> = [],
   pub readonly outbox: List<Answer> = [],
-  pub readonly is_closed: Bool = false,  // It takes no more requests, and holds none.
-  pub readonly asked: Int = 0,           // how many of its questions it has accepted
+  pub readonly status: Status = :open,
+  pub readonly asked: Int = 0,  // how many of its questions it has accepted
   // The numbers of the sightings that it has accepted, and the answers that were taken for sending.
   pub readonly accepted: ProofOnly<List<Int>> = proof_only([]),
   pub readonly taken: ProofOnly<List<Answer>> = proof_only([]),
@@ -28,7 +34,7 @@ pub type Subscriber {
       == held_count(@held, id) + answer_count(@outbox, id) + answer_count(@taken, id)
   }
   claim @asked >= 0
-  claim if @is_closed { @held.is_empty() }
+  claim if @is_closed() { @held.is_empty() }
   claim every held in @held { not held.is_settled() }
   claim @held.size <= max_held and @held.size + @outbox.size <= max_held + max_unsent
 
@@ -92,7 +98,7 @@ pub spec fn Subscriber.carries_on(
   @frame == earlier.frame
     and @accepted == earlier.accepted
     and @asked == earlier.asked
-    and @is_closed == earlier.is_closed
+    and @status == earlier.status
     and (every held in @held { follows_one_of(held.request, earlier.held, tree) })
     and only_adds(earlier.outbox, @outbox, answer => {
       follows_one_of(answer.request, earlier.held, tree)
@@ -100,9 +106,9 @@ pub spec fn Subscriber.carries_on(
     })
 }
 
-// Only a subscriber that's too far behind is closed, in place of taking the sighting.
+// Only a subscriber that's too far behind is cut off, in place of taking the sighting.
 pub spec fn Subscriber.was_offered(self, earlier: Subscriber, sighting: Frozen<Sighting>) -> Bool {
-  if earlier.is_behind() { return @was_closed(earlier) }
+  if earlier.is_behind() { return @was_closed(earlier, :cut_off) }
   @asked == earlier.asked
     and @has_added(earlier, true, request => identical(request, :sighting(sighting)))
 }
@@ -123,7 +129,7 @@ pub spec fn Subscriber.was_asked(
     )
 }
 
-pub spec fn Subscriber.is_behind(self) -> Bool { @is_closed or @outbox.size >= max_unsent }
+pub spec fn Subscriber.is_behind(self) -> Bool { @is_closed() or @outbox.size >= max_unsent }
 
 // It has one more request, which passes `test`. That's held, unless its outcome is final, there's
 // no room or it can't wait.
@@ -143,11 +149,12 @@ pub spec fn Subscriber.has_added(
     and identical(@outbox, earlier.outbox + [last])
     and identical(@held, earlier.held)
     and (is_final(last) or earlier.held.size == max_held or not can_wait)
-  @frame == earlier.frame and not @is_closed and (is_held or is_answered)
+  @frame == earlier.frame and not @is_closed() and (is_held or is_answered)
 }
 
-pub spec fn Subscriber.was_closed(self, earlier: Subscriber) -> Bool {
-  @is_closed
+// One that was closed already keeps its first reason.
+pub spec fn Subscriber.was_closed(self, earlier: Subscriber, reason: Status) -> Bool {
+  @status == (if earlier.is_closed() { earlier.status } else { reason })
     and @frame == earlier.frame
     and @accepted == earlier.accepted
     and @asked == earlier.asked
@@ -156,24 +163,28 @@ pub spec fn Subscriber.was_closed(self, earlier: Subscriber) -> Bool {
 
 pub fn Subscriber.new(frame: Name) -> Subscriber { Subscriber { frame } }
 
-// Takes a new sighting. A subscriber that's too far behind is closed instead, so that what it does
-// get has no holes.
+pub fn Subscriber.is_closed(self) -> Bool { @status is not :open }
+
+// Takes a new sighting, unless the subscriber is closed or too far behind.
 pub fn Subscriber.offer(edit self, tree: Tree, sighting: Frozen<Sighting>) {
-  claim @accepted == if @is_closed { old @accepted } else { old @accepted + [sighting.number] }
+  claim @accepted == if @is_closed() { old @accepted } else { old @accepted + [sighting.number] }
   claim @was_offered(old self, sighting)
   claim if (old self).has_true_holds(tree) { @has_true_holds(tree) }
   claim if (old self).has_true_holds(tree) {
     only_adds(old @outbox, @outbox, answer => answer.is_true(tree, @frame))
   }
 
-  if @outbox.size >= max_unsent { @close() }
-  if @is_closed { return }
-  answer_or_hold(edit @outbox, edit @held, Request.sighting(sighting).answer(tree, @frame))
+  if not @keeps_up() { return }
+
+  // Even with a hold of zero, a sighting is held until the broker next checks, and so may catch a
+  // sample that's right behind it. NOTES.md rules that out for a question, so `ask` has to be told.
+  answer = Request.sighting(sighting).answer(tree, @frame)
+  answer_or_hold(edit @outbox, edit @held, answer, can_wait: true)
   @accepted = proof_only(@accepted + [sighting.number])
 }
 
 // Takes a question about the part, and returns its number. Returns none if the numbers have run
-// out, or if the subscriber is too far behind, which closes it as a sighting would.
+// out, or if the subscriber is closed or too far behind. `can_wait` is false if the hold is zero.
 pub fn Subscriber.ask(
   edit self,
   tree: Tree,
@@ -183,7 +194,7 @@ pub fn Subscriber.ask(
   can_wait: Bool,
 ) -> Int? {
   claim if (old self).is_behind() {
-    result is none and @was_closed(old self)
+    result is none and @was_closed(old self, :cut_off)
   } else if old @asked == Int.max_value() {
     result is none and identical(self, old self)
   } else {
@@ -197,13 +208,19 @@ pub fn Subscriber.ask(
     only_adds(old @outbox, @outbox, answer => answer.is_true(tree, @frame))
   }
 
-  if @outbox.size >= max_unsent { @close() }
-  if @is_closed { return none }
+  if not @keeps_up() { return none }
   @asked = try @asked.checked_add(1)
   question = Frozen.of(Question(@asked, time, deadline, part))
   answer = Request.question(question).answer(tree, @frame)
-  if can_wait { answer_or_hold(edit @outbox, edit @held, answer) } else { @outbox.push(answer) }
+  answer_or_hold(edit @outbox, edit @held, answer, can_wait)
   @asked
+}
+
+// Returns whether it can take another request. One that's too far behind is cut off instead, so
+// that what it does get has no holes.
+fn Subscriber.keeps_up(edit self) -> Bool {
+  if @outbox.size >= max_unsent { @close(:cut_off) }
+  @status is :open
 }
 
 pub fn Held.wait(self, viewer: Name) -> Wait { @request.wait(viewer, @missing) }
@@ -247,7 +264,7 @@ pub fn Subscriber.retry(edit self, tree: Tree, is_affected: fn(Wait) -> Bool) {
     invariant is_split(@held, @outbox, waiting[..i], old @outbox)
 
     if is_affected(held.wait(@frame)) {
-      answer_or_hold(edit @outbox, edit @held, held.request.answer(tree, @frame))
+      answer_or_hold(edit @outbox, edit @held, held.request.answer(tree, @frame), can_wait: true)
     } else {
       @held.push(held)
     }
@@ -265,8 +282,16 @@ spec fn is_split(held: [Held], outbox: [Answer], reviewed: [Held], earlier: [Ans
 }
 
 // Gives the answer, or holds its request if a later sample may still complete its path.
-fn answer_or_hold(edit outbox: List<Answer>, edit held: List<Held>, take answer: Answer) {
-  if answer.may_wait() and answer.outcome is :missing(missing) and held.size < max_held {
+fn answer_or_hold(
+  edit outbox: List<Answer>,
+  edit held: List<Held>,
+  take answer: Answer,
+  can_wait: Bool,
+) {
+  if can_wait
+      and answer.may_wait()
+      and answer.outcome is :missing(missing)
+      and held.size < max_held {
     held.push(Held { request: answer.request, missing })
   } else {
     outbox.push(answer)
@@ -285,7 +310,7 @@ pub fn Subscriber.give_up(edit self, is_over: fn(Held) -> Bool) {
   }
 
   claim @accepted == old @accepted and @asked == old @asked
-  claim @is_closed == old @is_closed and @frame == old @frame
+  claim @status == old @status and @frame == old @frame
 
   waiting = replace(edit @held, [])
   for i, held in waiting {
@@ -295,9 +320,9 @@ pub fn Subscriber.give_up(edit self, is_over: fn(Held) -> Bool) {
   }
 }
 
-pub fn Subscriber.close(edit self) {
+pub fn Subscriber.close(edit self, reason: Status) {
   @give_up(_ => true)
-  @is_closed = true
+  if @status is :open { @status = reason }
 }
 
 fn Held.notice(self) -> Answer { Answer { request: @request, outcome: :missing(@missing) } }
@@ -320,5 +345,5 @@ pub fn Subscriber.take_answers(edit self) -> Batch {
   }
 
   @taken = proof_only(@taken + @outbox)
-  Batch { answers: replace(edit @outbox, []), is_last: @is_closed }
+  Batch { answers: replace(edit @outbox, []), is_last: @is_closed() }
 }

@@ -124,7 +124,7 @@ fn run_commands(edit connection: listener.Connection, edit subscription: Subscri
   (socket, id) = (connection.socket, subscription?.id else panic("it has subscribed"))
   tasks.cancel_when(
     () => loop { run_next_command(edit connection, edit subscription) },
-    () => if hub.cut_off_key(id).wait_until(test: () => Hub.is_closed(id)) {
+    () => if hub.cut_off_key(id).wait_until(test: () => Hub.is_cut_off(id)) {
       discard_input(socket)
     },
   )
@@ -157,7 +157,7 @@ fn next_line(edit connection: listener.Connection, subscriber: SubscriberId?) ->
     send_answers(edit connection, batch.answers)
     if batch.is_last { fail TooSlow {} }
     line = connection.read_line_or(max_line_size, hub.wake_key(id), () => Hub.has_answers(id))
-    if Hub.is_closed(id) { continue }  // It was cut off meanwhile, so the line comes too late.
+    if Hub.is_cut_off(id) { continue }  // It was cut off meanwhile, so the line comes too late.
     return line else continue
   }
 }
