@@ -4,13 +4,11 @@
 // below has that proved impossible, for the methods and all that they call.
 must not panic
 
-part proofs/holds
+part proofs/max_gaps
 
 import tasks
-import ./convert {
-  Missing, Wait, gets_a_new_root, hides_no_gap, is_gap_on_path, is_outcome, moves_up,
-  next_late_link, notice_survives_sample, notice_survives_max_gap,
-}
+import ./change { Change, Impact, only_affected_waits_matter }
+import ./convert { Wait, hides_no_gap, is_gap_on_path, notice_survives_max_gap }
 import ./history { Sample, Span, Time }
 import ./parts { Part, Parts, Ride }
 import ./reply { Refusal, Reply }
@@ -48,11 +46,13 @@ pub shared port Hub = Broker {
 // A subscriber's id is used again once it has left.
 pub type SubscriberId = Int where 0 <= it < max_subscribers
 
+type Subscribers = Map<SubscriberId, Subscriber>
+
 pub type Broker {
   hold: Duration,
   tree: Tree,
   parts: Parts = Parts(),
-  subscribers: Map<SubscriberId, Subscriber> = Map(),
+  subscribers: Subscribers = Map(),
   last_number: Int = 0,
 }
   // A subscriber accepts an unbroken run of sightings, which reaches the latest unless it's closed.
@@ -90,6 +90,17 @@ pub type Broker {
 spec fn Broker.keeps_subscribers(self, before: Broker, is_over: fn(Request) -> Bool) -> Bool {
   every id, earlier in before.subscribers {
     @subscribers.has(id) and @subscribers[id].carries_on(earlier, @tree, is_over)
+  }
+}
+
+// The same subscribers are there, and each passes `test` with its earlier self.
+spec fn each_matches(
+  now: Subscribers,
+  before: Subscribers,
+  test: fn(Subscriber, Subscriber) -> Bool,
+) -> Bool {
+  every id: SubscriberId {
+    if before.has(id) { now.has(id) and test(now[id], before[id]) } else { not now.has(id) }
   }
 }
 
@@ -162,6 +173,33 @@ fn wake(id: SubscriberId, subscriber: Subscriber) {
   if subscriber.status is :cut_off { cut_off_key(id).wake_all() }
 }
 
+// Tests all that waits: the rides, and each subscriber's sightings and questions.
+fn any_wait(parts: Parts, subscribers: Subscribers, test: fn(Wait) -> Bool) -> Bool {
+  parts.any_wait(test) or subscribers.any((_, subscriber) => subscriber.any_wait(test))
+}
+
+// Tries again each wait that `is_affected` picks, and wakes the subscribers that have answers.
+fn retry_waits(
+  tree: Tree,
+  edit parts: Parts,
+  edit subscribers: Subscribers,
+  is_affected: fn(Wait) -> Bool,
+) {
+  claim parts.matches(old parts, (part, earlier) => part.follows(earlier, tree))
+  claim if (old parts).waits_are_true_unless(tree, is_affected) { parts.has_true_waits(tree) }
+  claim each_matches(
+    subscribers,
+    old subscribers,
+    (it, earlier) => it.was_retried(earlier, tree, is_affected),
+  )
+
+  parts.retry(tree, is_affected)
+  for id, edit subscriber in subscribers {
+    subscriber.retry(tree, is_affected)
+    wake(id, subscriber)
+  }
+}
+
 // Adds a link's sample, and releases whatever was waiting for it, or is now too old for that link
 // or in a gap of it.
 pub fn Broker.add_sample(edit self, update: Update) -> Refusal? {
@@ -171,109 +209,23 @@ pub fn Broker.add_sample(edit self, update: Update) -> Refusal? {
   old_start = @tree.oldest_time(update.child)
   gap_start = @tree.gap_start(update)
   if @tree.add_sample(update) is some(refusal) { return refusal }
-  var change = Change { update, old_start, start: @tree.oldest_time(update.child), gap_start }
-  proof all_parts_after_sample(old @tree, change, @tree)
-  proof all_holds_after_sample(old @tree, change, @tree)
-  if not any_wait(@parts, @subscribers, wait => change.affects(wait)) { return none }
+  change = Change { update, old_start, start: @tree.oldest_time(update.child), gap_start }
+  proof only_affected_waits_matter(old @tree, change, @tree)
+  if not any_wait(@parts, @subscribers, wait => change.may_affect(wait)) { return none }
 
-  // These two are slow to find, and most samples need neither.
-  if old_start is none { change.root = @tree.root_of(update.child) }
-  if any_wait(@parts, @subscribers, wait => change.spoils(wait.time)) {
-    change.under = @tree.frames_under(update.child)
+  spoils_a_wait = any_wait(@parts, @subscribers, wait => change.spoils(wait.time))
+  impact = Impact(change, @tree, spoils_a_wait)
+  impact.move_parts_on(proof_only(old @tree), @tree, edit @parts)
+  for _, edit subscriber in @subscribers {
+    impact.move_holds_on(proof_only(old @tree), @tree, edit subscriber)
   }
 
-  change.apply_to_parts(proof_only(old @tree), @tree, edit @parts)
-  for id, edit subscriber in @subscribers {
-    change.apply_to_holds(proof_only(old @tree), @tree, edit subscriber)
-    wake(id, subscriber)
-  }
+  prove each_matches(@subscribers, old @subscribers, (it, earlier) => {
+    it.has_same_requests(earlier) and it.holds_are_true_unless(@tree, wait => impact.affects(wait))
+  })
 
+  retry_waits(@tree, edit @parts, edit @subscribers, wait => impact.affects(wait))
   none
-}
-
-fn any_wait(
-  parts: Parts,
-  subscribers: Map<SubscriberId, Subscriber>,
-  test: fn(Wait) -> Bool,
-) -> Bool {
-  parts.any_wait(test) or subscribers.any((_, subscriber) => subscriber.any_wait(test))
-}
-
-// What a sample did to its link. Every link may report while a request waits, so this has to tell
-// what that means for the request without going over its whole path. That's only done when its two
-// trees are joined, when one side of the path has caught up, or when the wait is over.
-data Change {
-  update: read Update,
-  old_start: Time?,          // when the link's samples began before it
-  start: Time?,              // and when they begin now
-  gap_start: Time?,          // when the gap began, if it ends one
-  root: Name? = none,        // the root above it, if it's new
-  under: Set<Name>? = none,  // the frames that hang from it, if they've been looked for
-}
-
-// Whether the link has just dropped the samples around that time, or left it in a gap.
-fn Change.spoils(self, time: Time) -> Bool {
-  (@old_start is some(from) and @start is some(to) and from <= time < to)
-    or (@gap_start is some(last) and last < time < @update.sample.time)
-}
-
-// Whether the wait may be over, or may now be for something else.
-fn Change.affects(self, wait: Wait) -> Bool {
-  match wait.missing {
-    :unlinked(from_root, to_root) => from_root == @update.child or to_root == @update.child
-    :no_sample(..) if @spoils(wait.time) => @may_be_on_path(wait.from, wait.to)
-    :no_sample(awaited, _, _, _) => wait.time <= @update.sample.time and awaited == @update.child
-  }
-}
-
-// A link is on a path just if one end hangs from it and the other doesn't.
-fn Change.may_be_on_path(self, from: Name, to: Name) -> Bool {
-  under = @under else return true
-  under.has(from) != under.has(to)
-}
-
-// Returns what an affected wait lacks now, or none if it has to be tried again.
-fn Change.next_missing(self, tree: Tree, wait: Wait) -> Missing? {
-  if not @affects(wait) { return none }
-  match wait.missing {
-    :unlinked(from_root, to_root) => {
-      root = try @root
-      if root == from_root or root == to_root { return none }
-      if from_root == @update.child { :unlinked(root, to_root) } else { :unlinked(from_root, root) }
-    }
-    :no_sample(_, parent, :late, top) if not @spoils(wait.time) =>
-      next_late_link(tree, parent, top, wait.time)
-    :no_sample(..) => none
-  }
-}
-
-fn Change.apply_to_parts(self, before: ProofOnly<Tree>, tree: Tree, edit parts: Parts) {
-  proved require @describes(before, tree) and parts.has_true_waits(before)
-  claim parts.has_true_waits(tree)
-  claim parts.matches(old parts, (part, earlier) => part.follows(earlier, tree))
-
-  proof all_parts_after_sample(before, self, tree)
-  parts.move_on(wait => @next_missing(tree, wait))
-  parts.retry(tree, wait => @affects(wait))
-}
-
-fn Change.apply_to_holds(self, before: ProofOnly<Tree>, tree: Tree, edit subscriber: Subscriber) {
-  proved require @describes(before, tree) and subscriber.has_true_holds(before)
-  claim subscriber.has_true_holds(tree) and subscriber.carries_on(old subscriber, tree, _ => false)
-  claim only_adds(
-    old subscriber.outbox,
-    subscriber.outbox,
-    answer => answer.is_true(tree, subscriber.frame),
-  )
-  claim old subscriber.outbox.size <= subscriber.outbox.size
-
-  proof all_holds_after_sample(before, self, tree)
-  subscriber.move_on(wait => @next_missing(tree, wait))
-  prove every i, held in subscriber.held {
-    held.request.follows((old subscriber).held[i].request, tree)
-  }
-
-  subscriber.retry(tree, wait => @affects(wait))
 }
 
 // Gives a moving link its own longest gap, and releases whatever is now in a gap of it.
@@ -292,12 +244,7 @@ pub fn Broker.set_max_gap(edit self, child: Name, max_gap: Span) -> Refusal? {
   if not is_shorter { return none }
 
   history = @tree.links[child].history
-  @parts.retry(@tree, wait => history.lack_at(wait.time) == :gap)
-  for id, edit subscriber in @subscribers {
-    subscriber.retry(@tree, wait => history.lack_at(wait.time) == :gap)
-    wake(id, subscriber)
-  }
-
+  retry_waits(@tree, edit @parts, edit @subscribers, wait => history.lack_at(wait.time) == :gap)
   none
 }
 
@@ -308,12 +255,7 @@ pub fn Broker.unlink(edit self, child: Name) -> Refusal? {
   if @tree.unlink(child) is some(refusal) { return refusal }
 
   // Whatever waits may now be missing another link than it was, and its notice must say so.
-  @parts.retry(@tree, _ => true)
-  for id, edit subscriber in @subscribers {
-    subscriber.retry(@tree, _ => true)
-    wake(id, subscriber)
-  }
-
+  retry_waits(@tree, edit @parts, edit @subscribers, _ => true)
   none
 }
 

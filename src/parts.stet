@@ -88,6 +88,15 @@ pub spec fn Parts.has_true_waits(self, tree: Tree) -> Bool {
   }
 }
 
+// So is each that `is_affected` doesn't pick.
+pub spec fn Parts.waits_are_true_unless(self, tree: Tree, is_affected: fn(Wait) -> Bool) -> Bool {
+  every _, part in @by_label {
+    if part.place is :waiting(missing) {
+      is_affected(part.ride.wait(missing)) or part.is_true(tree)
+    }
+  }
+}
+
 // It has the same labels as it had `earlier`, and each one's part passes `test` with the old one.
 pub spec fn Parts.matches(self, earlier: Parts, test: fn(Part, Part) -> Bool) -> Bool {
   every label: Name {
@@ -192,13 +201,7 @@ pub fn Parts.move_on(edit self, next: fn(Wait) -> Missing?) {
 // Tries again to place each waiting part that `is_affected` picks.
 pub fn Parts.retry(edit self, tree: Tree, is_affected: fn(Wait) -> Bool) {
   claim @matches(old self, (part, earlier) => part.follows(earlier, tree))
-  claim if every _, part in old @by_label {
-    if part.place is :waiting(missing) {
-      is_affected(part.ride.wait(missing)) or part.is_true(tree)
-    }
-  } {
-    @has_true_waits(tree)
-  }
+  claim if (old self).waits_are_true_unless(tree, is_affected) { @has_true_waits(tree) }
 
   @step_waiting((ride, missing) => {
     if is_affected(ride.wait(missing)) { :try_again(tree) } else { :stay }

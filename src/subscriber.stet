@@ -66,6 +66,14 @@ pub spec fn Subscriber.has_true_holds(self, tree: Tree) -> Bool {
   every held in @held { held.is_true(tree, @frame) }
 }
 
+pub spec fn Subscriber.holds_are_true_unless(
+  self,
+  tree: Tree,
+  is_affected: fn(Wait) -> Bool,
+) -> Bool {
+  every held in @held { is_affected(held.wait(@frame)) or held.is_true(tree, @frame) }
+}
+
 // Each answer in the outbox was in the same place in `earlier`, or else is new and passes `test`.
 pub spec fn only_adds(earlier: [Answer], outbox: [Answer], test: fn(Answer) -> Bool) -> Bool {
   every i in 0..outbox.size {
@@ -233,13 +241,20 @@ pub spec fn Held.moved_on(self, viewer: Name, next: fn(Wait) -> Missing?) -> Hel
   Held { request: @request, missing: next(@wait(viewer)) else @missing }
 }
 
+// Nothing has changed but what its holds wait for.
+pub spec fn Subscriber.has_same_requests(self, earlier: Subscriber) -> Bool {
+  identical(self, Subscriber { ..earlier, held: @held })
+    and @held.size == earlier.held.size
+    and every i, held in @held { identical(held.request, earlier.held[i].request) }
+}
+
 // Has each held request wait for what `next` gives it, if that's anything.
 pub fn Subscriber.move_on(edit self, next: fn(Wait) -> Missing?) {
   proved require every wait: Wait {
     if next(wait) is some(missing) { missing.may_arrive() }
   }
 
-  claim identical(self, Subscriber { ..old self, held: @held }) and @held.size == old @held.size
+  claim @has_same_requests(old self)
   claim every i, earlier in old @held { identical(@held[i], earlier.moved_on(@frame, next)) }
 
   for edit held in @held {
@@ -247,16 +262,22 @@ pub fn Subscriber.move_on(edit self, next: fn(Wait) -> Missing?) {
   }
 }
 
+// Its new answers are true. So are its holds, unless `is_affected` passed over one that wasn't.
+pub spec fn Subscriber.was_retried(
+  self,
+  earlier: Subscriber,
+  tree: Tree,
+  is_affected: fn(Wait) -> Bool,
+) -> Bool {
+  @carries_on(earlier, tree, _ => false)
+    and earlier.outbox.size <= @outbox.size
+    and only_adds(earlier.outbox, @outbox, answer => answer.is_true(tree, @frame))
+    and if earlier.holds_are_true_unless(tree, is_affected) { @has_true_holds(tree) }
+}
+
 // Tries again to answer each held request that `is_affected` picks.
 pub fn Subscriber.retry(edit self, tree: Tree, is_affected: fn(Wait) -> Bool) {
-  claim @carries_on(old self, tree, _ => false)
-  claim if every held in old @held {
-    is_affected(held.wait(@frame)) or held.is_true(tree, @frame)
-  } {
-    @has_true_holds(tree)
-  }
-
-  claim only_adds(old @outbox, @outbox, answer => answer.is_true(tree, @frame))
+  claim @was_retried(old self, tree, is_affected)
 
   if not @any_wait(is_affected) { return }
   waiting = replace(edit @held, [])
