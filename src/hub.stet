@@ -259,33 +259,41 @@ pub fn Broker.unlink(edit self, child: Name) -> Refusal? {
   none
 }
 
-// Offers a sighting to every subscriber, and returns its number, or none if the numbers have run
-// out.
+// Numbers a sighting, offers it to every subscriber and returns it. Returns none if the numbers
+// have run out.
 pub fn Broker.publish(
   edit self,
   label: Name,
   frame: Name,
   sample: Sample,
   now: MonotonicTime,
-) -> Int? {
-  // Every subscriber accepts the sighting, unless it's closed.
-  claim if result is some(number) {
-    every _, subscriber in @subscribers {
-      subscriber.is_closed() or subscriber.accepted.last() == number
-    }
-  }
-
+) -> Frozen<Sighting>? {
   // It's the sighting as it was published, and it may be held for the whole hold.
-  claim if result is some(number) {
-    published = Frozen.of(Sighting { number, label, frame, sample, deadline: now + @hold })
-    every id, earlier in old @subscribers {
-      @subscribers.has(id) and @subscribers[id].was_offered(earlier, published)
-    }
+  claim if result is some(sighting) {
+    number = @last_number
+    number == old @last_number + 1 and identical(sighting.value, Sighting {
+      number,
+      label,
+      frame,
+      sample,
+      deadline: now + @hold,
+    })
   } else {
     @last_number == Int.max_value() and identical(self, old self)
   }
 
-  claim if result is some(number) { number == @last_number and number == old @last_number + 1 }
+  // Every subscriber is offered it, and accepts it unless it's closed.
+  claim if result is some(sighting) {
+    every id, earlier in old @subscribers {
+      @subscribers.has(id) and @subscribers[id].was_offered(earlier, sighting)
+    }
+  }
+
+  claim if result is some(sighting) {
+    every _, subscriber in @subscribers {
+      subscriber.is_closed() or subscriber.accepted.last() == sighting.number
+    }
+  }
 
   @last_number = try @last_number.checked_add(1)
   sighting =
@@ -296,7 +304,7 @@ pub fn Broker.publish(
   }
 
   deadline_added.wake_all()
-  @last_number
+  sighting
 }
 
 // Publishes a sighting, and puts the part that it saw on the carrier.
@@ -339,10 +347,10 @@ pub fn Broker.ride(
     return :refused(:out_of_order)
   }
 
-  number = @publish(label, frame, sample, now) else return :refused(:out_of_numbers)
-  sighting = Sighting { number, label, frame, sample, deadline: now + @hold }
-  @parts.put(Part(Frozen.of(Ride { sighting, carrier }), @tree, can_wait: @hold > 0s))
-  :numbered(number)
+  sighting = @publish(label, frame, sample, now) else return :refused(:out_of_numbers)
+  ride = Frozen.of(Ride { sighting: sighting.value, carrier })
+  @parts.put(Part(ride, @tree, can_wait: @hold > 0s))
+  :numbered(sighting.number)
 }
 
 pub fn Broker.forget(edit self, label: Name) -> Refusal? {
