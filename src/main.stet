@@ -8,7 +8,7 @@ import net
 import tasks
 import server/listener
 import ./hub { Hub }
-import ./talk
+import ./session
 import ./turns { Turns }
 
 data Options is cli.Cli {
@@ -24,10 +24,10 @@ fn main() {
     has_listened = listener.serve(
       address.host,
       address.port,
-      talk.options,
+      session.options,
       port => Console.line("listening on {address.line_with_port(port)}"),
-      connection => talk.handle_connection(edit connection),
-      talk.send_goodbye,
+      connection => session.handle_connection(edit connection),
+      session.send_goodbye,
       background: hub.expire_holds,
     )
     if not has_listened { tasks.quit(1) }

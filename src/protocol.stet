@@ -22,6 +22,9 @@ pub type Command =
 // Why a line isn't a command.
 pub type Malformed = bad_command | bad_name | bad_time | bad_pose
 
+// Why the broker ends a connection.
+pub type Goodbye = malformed(Malformed) | too_long | too_slow | idle | full | shutting_down
+
 pub fn parse_command(line: [u8]) -> Command {
   text = line.utf8() else fail Malformed.bad_command
   words = text.words().list()
@@ -99,6 +102,19 @@ fn refusal_words(refusal: Refusal) -> Text {
     :too_many_subscribers => "too_many_subscribers"
     :out_of_numbers => "out_of_numbers"
   }
+}
+
+pub fn goodbye_line(goodbye: Goodbye) -> Text {
+  word = match goodbye {
+    :malformed(malformed) => malformed.name
+    :too_long => "too_long"
+    :too_slow => "too_slow"
+    :idle => "idle"
+    :full => "full"
+    :shutting_down => "shutting_down"
+  }
+
+  "bye {word}\n"
 }
 
 pub fn answer_line(answer: Answer) -> Text {

@@ -69,6 +69,7 @@ test "each of a pose's seven numbers keeps its place" {
 }
 
 expect parse_command([0xff]) fails :bad_command
+expect goodbye_line(:full) == "bye full\n"
 expect reply_line(:refused(:too_many_links)) == "error too_many_links\n"
 expect reply_line(:refused(:out_of_numbers)) == "error out_of_numbers\n"
 
