@@ -70,8 +70,8 @@ pub type Broker {
       )
     }
   }
-  // The methods that are left out here say for themselves which holds and subscriptions they end.
-  claim every method except [publish, ride, ask, expire, close, unsubscribe] {
+  // The public methods that are left out here say which holds and subscriptions they end.
+  claim every method except [publish, offer_to_all, ride, ask, expire, close, unsubscribe] {
     @keeps_subscribers(old self, _ => false)
   }
   claim every method except [add_sample, set_max_gap, unlink] { identical(@tree, old @tree) }
@@ -259,42 +259,46 @@ pub fn Broker.unlink(edit self, child: Name) -> Refusal? {
   none
 }
 
-// Numbers a sighting, offers it to every subscriber and returns it. Returns none if the numbers
-// have run out.
+// Offers a sighting to every subscriber, and returns its number, or none if the numbers have run
+// out.
 pub fn Broker.publish(
   edit self,
   label: Name,
   frame: Name,
   sample: Sample,
   now: MonotonicTime,
-) -> Frozen<Sighting>? {
+) -> Int? {
+  // Every subscriber accepts the sighting, unless it's closed.
+  claim if result is some(number) {
+    every _, subscriber in @subscribers {
+      subscriber.is_closed() or subscriber.accepted.last() == number
+    }
+  }
+
   // It's the sighting as it was published, and it may be held for the whole hold.
-  claim if result is some(sighting) {
-    number = @last_number
-    number == old @last_number + 1 and identical(sighting.value, Sighting {
-      number,
-      label,
-      frame,
-      sample,
-      deadline: now + @hold,
-    })
+  claim if result is some(number) {
+    published = Frozen.of(Sighting { number, label, frame, sample, deadline: now + @hold })
+    every id, earlier in old @subscribers {
+      @subscribers.has(id) and @subscribers[id].was_offered(earlier, published)
+    }
   } else {
     @last_number == Int.max_value() and identical(self, old self)
   }
 
-  // Every subscriber is offered it, and accepts it unless it's closed.
-  claim if result is some(sighting) {
-    every id, earlier in old @subscribers {
-      @subscribers.has(id) and @subscribers[id].was_offered(earlier, sighting)
-    }
-  }
+  claim if result is some(number) { number == @last_number and number == old @last_number + 1 }
 
-  claim if result is some(sighting) {
-    every _, subscriber in @subscribers {
-      subscriber.is_closed() or subscriber.accepted.last() == sighting.number
-    }
-  }
+  @offer_to_all(label, frame, sample, now)?.number
+}
 
+// Does the work of `publish`, and returns the whole sighting, which a ride needs. Returning that
+// through the port would make every `see` slower.
+fn Broker.offer_to_all(
+  edit self,
+  label: Name,
+  frame: Name,
+  sample: Sample,
+  now: MonotonicTime,
+) -> Frozen<Sighting>? {
   @last_number = try @last_number.checked_add(1)
   sighting =
     Frozen.of(Sighting { number: @last_number, label, frame, sample, deadline: now + @hold })
@@ -347,7 +351,7 @@ pub fn Broker.ride(
     return :refused(:out_of_order)
   }
 
-  sighting = @publish(label, frame, sample, now) else return :refused(:out_of_numbers)
+  sighting = @offer_to_all(label, frame, sample, now) else return :refused(:out_of_numbers)
   ride = Frozen.of(Ride { sighting: sighting.value, carrier })
   @parts.put(Part(ride, @tree, can_wait: @hold > 0s))
   :numbered(sighting.number)

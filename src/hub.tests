@@ -122,8 +122,7 @@ fn Run.owe_everyone(edit self, label: Str, frame: Frame, time: Int, place: Place
 
 fn Run.see(edit self, frame: Frame, time: Int, place: Place) {
   number = @owe_everyone("part", frame, time, place)
-  expect @broker.publish("part", frame.name, Sample { time, pose: place.pose() }, @now())?.number
-    == number
+  expect @broker.publish("part", frame.name, Sample { time, pose: place.pose() }, @now()) == number
 }
 
 fn Run.ride(edit self, trip: Trip) {
@@ -452,7 +451,7 @@ test "a held sighting gets its notice as soon as a link on its path forgets its 
     broker.move("door", time)
   }
 
-  expect broker.publish("part", "belt", helpers.sample(1), Clock.monotonic())?.number == 1
+  expect broker.publish("part", "belt", helpers.sample(1), Clock.monotonic()) == 1
   broker.move("door", 4096)
   broker.move("door", 4097)
   broker.move("belt", 4096)

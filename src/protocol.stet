@@ -83,24 +83,24 @@ pub fn reply_line(reply: Reply) -> Text {
   match reply {
     :done => "ok\n"
     :numbered(number) => "ok {number}\n"
-    :refused(refusal) => "error {refusal_words(refusal)}\n"
+    :refused(refusal) => refusal_line(refusal)
   }
 }
 
-fn refusal_words(refusal: Refusal) -> Text {
+fn refusal_line(refusal: Refusal) -> Text {
   match refusal {
-    :has_parent(parent) => "has_parent {parent}"
-    :has_motion(motion) => "is_{motion.name}"
-    :forms_loop => "forms_loop"
-    :out_of_order => "out_of_order"
-    :too_many_links => "too_many_links"
-    :no_link => "no_link"
-    :no_part => "no_part"
-    :too_early => "too_early"
-    :not_subscribed => "not_subscribed"
-    :already_subscribed => "already_subscribed"
-    :too_many_subscribers => "too_many_subscribers"
-    :out_of_numbers => "out_of_numbers"
+    :has_parent(parent) => "error has_parent {parent}\n"
+    :has_motion(motion) => "error is_{motion.name}\n"
+    :forms_loop => "error forms_loop\n"
+    :out_of_order => "error out_of_order\n"
+    :too_many_links => "error too_many_links\n"
+    :no_link => "error no_link\n"
+    :no_part => "error no_part\n"
+    :too_early => "error too_early\n"
+    :not_subscribed => "error not_subscribed\n"
+    :already_subscribed => "error already_subscribed\n"
+    :too_many_subscribers => "error too_many_subscribers\n"
+    :out_of_numbers => "error out_of_numbers\n"
   }
 }
 

@@ -65,7 +65,7 @@ fn run_command(command: Command, edit subscription: Subscription?) -> Reply {
     :set_max_gap(child, max_gap) => Reply.done_unless(Hub.set_max_gap(child, max_gap))
     :unlink(child) => Reply.done_unless(Hub.unlink(child))
     :see(label, frame, sample) => match Hub.publish(label, frame, sample, Clock.monotonic()) {
-      some(sighting) => :numbered(sighting.number)
+      some(number) => :numbered(number)
       none => :refused(:out_of_numbers)
     }
     :ride(label, carrier, frame, sample) =>
