@@ -29,7 +29,6 @@ None.
 ### Notices and holds
 - If several things are missing, a notice says `unlinked` ahead of `too_old`, that ahead of `gap`, and that ahead of `late`. Within a kind, it names the first link that's met going up from the sighting's frame, and then from the subscriber's.
 - A wait ends as soon as any link on its path drops the samples that it needed, or has a gap at its time after a sample or a shorter `maxgap`, even if it was waiting for another link.
-- A subscriber's 512 holds are shared by all publishers and its own questions. When they're all in use, a sighting that can't be converted gets its notice at once, and a question that would wait gets its `lost`.
 - With `--hold 0s`, a ride or a question never waits, even for a sample that's sent right behind it. A sighting may catch such a sample.
 
 ### Parts
