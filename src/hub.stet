@@ -225,6 +225,10 @@ pub fn Broker.add_sample(edit self, update: Update) -> Refusal? {
   })
 
   retry_waits(@tree, edit @parts, edit @subscribers, wait => impact.affects(wait))
+  prove each_matches(@subscribers, old @subscribers, (it, earlier) => {
+    it.carries_on(earlier, @tree, _ => false)
+  })
+
   none
 }
 
@@ -244,6 +248,10 @@ pub fn Broker.set_max_gap(edit self, child: Name, max_gap: Span) -> Refusal? {
   if not is_shorter { return none }
 
   history = @tree.links[child].history
+  prove every _, subscriber in @subscribers {
+    subscriber.holds_are_true_unless(@tree, wait => history.lack_at(wait.time) == :gap)
+  }
+
   retry_waits(@tree, edit @parts, edit @subscribers, wait => history.lack_at(wait.time) == :gap)
   none
 }
